@@ -1,0 +1,94 @@
+// The structure of an argument: which guesses each step assumes, and what it may cite. Steps are
+// known by their positions. Labels, cells and text belong to other modules.
+
+pub type Kind = deduction | guess | contradiction | abandon | answer
+
+// A contradiction's fact is that the guess which it ended is false.
+pub data Step {
+  kind: Kind,
+  cites: List<Size>,
+  // The guesses that are open after this step, outermost first. Its fact holds if they all do.
+  assumptions: List<Size>,
+}
+
+pub type Reasoning { pub readonly steps: List<Step> = [] }
+  claim every at in 0..@steps.size { is_nested(@steps, at) }
+  claim every at in 0..@steps.size {
+    every cited in @steps[at].cites { is_usable(@steps, cited, at) }
+  }
+  claim every at in 0..@steps.size {
+    every guess in @steps[at].assumptions { guess <= at }
+  }
+
+pub type Misplaced = no_guess_to_end | answer_inside_guess
+
+pub spec fn open_before(steps: [Step], at: Int) -> [Size] {
+  if 0 < at <= steps.size { steps[at - 1].assumptions } else { [] }
+}
+
+// A guess opens, an ending closes the innermost guess alone, and an answer is outside them all.
+pub spec fn is_nested(steps: [Step], at: Int) -> Bool {
+  step = steps.get(at) else return false
+  open = open_before(steps, at)
+  match step.kind {
+    :deduction => step.assumptions == open
+    :guess => step.assumptions == open + [at]
+    :contradiction | :abandon => open.size > 0 and step.assumptions == open[..open.size - 1]
+    :answer => open.size == 0 and step.assumptions.size == 0
+  }
+}
+
+// The step at `at` may use an earlier fact if all the guesses behind that fact are still open.
+pub spec fn is_usable(steps: [Step], cited: Int, at: Int) -> Bool {
+  0 <= cited < at <= steps.size
+    and steps[cited].kind != :abandon
+    and every guess in steps[cited].assumptions { open_before(steps, at).has(guess) }
+}
+
+pub fn Reasoning.new() -> Reasoning { Reasoning {} }
+
+// Returns the guesses that are open once the first `count` steps are made, outermost first.
+pub fn Reasoning.open_guesses(self, count: Size) -> [Size] {
+  require count <= @steps.size
+  claim result == open_before(@steps, count)
+
+  if count == 0 { [] } else { @steps[count - 1].assumptions }
+}
+
+// Says whether a step's fact is known once the first `count` steps are made.
+pub fn Reasoning.is_known(self, fact: Size, count: Size) -> Bool {
+  require count <= @steps.size
+  claim result == is_usable(@steps, fact, count)
+
+  if fact >= count or @steps[fact].kind == :abandon { return false }
+  open = @open_guesses(count)
+  @steps[fact].assumptions.all(guess => open.has(guess))
+}
+
+pub fn Reasoning.add(edit self, kind: Kind, cites: [Size]) {
+  proved require every cited in cites { is_usable(@steps, cited, @steps.size) }
+  spec open = open_before(old @steps, (old @steps).size)
+  claim fails == match kind {
+    :deduction | :guess => false
+    :contradiction | :abandon => open.size == 0
+    :answer => open.size > 0
+  }
+
+  claim if fails { @steps == old @steps }
+  claim if succeeds {
+    @steps.last() is some(added)
+      and @steps == old @steps + [added]
+      and added.kind == kind
+      and added.cites == cites
+  }
+
+  var assumptions = copy @open_guesses(@steps.size)
+  match kind {
+    :deduction => {}
+    :guess => assumptions.push(@steps.size)
+    :contradiction | :abandon => _ = assumptions.pop() else fail Misplaced.no_guess_to_end
+    :answer => if not assumptions.is_empty() { fail Misplaced.answer_inside_guess }
+  }
+
+  @steps.push(Step { kind, cites, assumptions })
+}

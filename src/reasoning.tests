@@ -1,0 +1,38 @@
+fn reasoning_of(kinds: [Kind]) -> Reasoning {
+  var reasoning = Reasoning()
+  for kind in kinds { reasoning.add(kind, []) }
+  reasoning
+}
+
+fn known_after(kinds: [Kind]) -> List<Size> {
+  reasoning = reasoning_of(kinds)
+  var known = List<Size>()
+  for fact in 0..kinds.size {
+    if reasoning.is_known(fact, kinds.size) { known.push(fact) }
+  }
+
+  known
+}
+
+test "a guess can use the facts of the guesses around it" {
+  expect known_after([:deduction, :guess, :deduction, :guess]) == [0, 1, 2, 3]
+}
+
+test "only its contradiction is left of a guess that was ruled out" {
+  expect known_after([:deduction, :guess, :deduction, :contradiction]) == [0, 3]
+}
+
+test "nothing is left of an abandoned guess, even in the next guess" {
+  expect known_after([:guess, :deduction, :abandon, :guess]) == [3]
+}
+
+test "an inner contradiction holds only while the outer guess is open" {
+  expect known_after([:guess, :guess, :contradiction]) == [0, 2]
+  expect known_after([:guess, :guess, :contradiction, :abandon]) == []
+  expect known_after([:guess, :guess, :contradiction, :contradiction]) == [3]
+}
+
+test "an ending needs a guess, and an answer can't be in one" {
+  expect reasoning_of([each(Kind.contradiction, Kind.abandon)]) fails :no_guess_to_end
+  expect reasoning_of([:guess, :answer]) fails :answer_inside_guess
+}
