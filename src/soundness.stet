@@ -1,0 +1,89 @@
+// The harms that the rules in reasoning.stet are there to prevent, and proofs that they do.
+part of reasoning
+
+// What we trust the host for: a step is right, given what it cites and the guesses around it.
+// `truth` says of each step whether its fact holds in the puzzle's solution. Any guess may be
+// false.
+pub spec fn is_right_by_itself(steps: [Step], truth: [Bool], at: Int) -> Bool {
+  step = steps.get(at) else return false
+  open = open_before(steps, at)
+  are_grounds_true = are_all_true(step.cites, truth) and are_all_true(open, truth)
+  match step.kind {
+    :guess | :abandon => true
+    :deduction | :answer => if are_grounds_true { is_true(at, truth) }
+    :contradiction => not are_grounds_true
+      and open.last() is some(innermost)
+      and is_true(at, truth) != is_true(innermost, truth)
+  }
+}
+
+pub spec fn is_true(fact: Int, truth: [Bool]) -> Bool { truth.get(fact) == true }
+
+pub spec fn are_all_true(facts: [Size], truth: [Bool]) -> Bool {
+  every fact in facts { is_true(fact, truth) }
+}
+
+// If each step is right by itself, then the answer is true, however wrong the guesses were.
+pub proof fn answer_is_true(reasoning: Reasoning, truth: [Bool], answer: Size) {
+  require answer < reasoning.steps.size and reasoning.steps[answer].kind == :answer
+  require every at in 0..reasoning.steps.size { is_right_by_itself(reasoning.steps, truth, at) }
+  claim is_true(answer, truth)
+
+  true_under_assumptions(reasoning, truth, answer)
+}
+
+proof fn true_under_assumptions(reasoning: Reasoning, truth: [Bool], fact: Size) {
+  require fact < reasoning.steps.size and reasoning.steps[fact].kind != :abandon
+  require every at in 0..reasoning.steps.size { is_right_by_itself(reasoning.steps, truth, at) }
+  require are_all_true(reasoning.steps[fact].assumptions, truth)
+  claim is_true(fact, truth)
+  decreases fact
+
+  steps = reasoning.steps
+  prove is_nested(steps, fact) and is_right_by_itself(steps, truth, fact)
+  if are_all_true(open_before(steps, fact), truth) {
+    prove every cited in steps[fact].cites { is_true(cited, truth) } by {
+      true_under_assumptions(reasoning, truth, cited)
+    }
+  }
+}
+
+// Once a guess has ended, no later step cites it, or anything between it and its ending.
+pub proof fn nothing_escapes(reasoning: Reasoning, guess: Size, ending: Size, later: Size) {
+  require ending < later < reasoning.steps.size
+  require reasoning.steps[ending].kind is :contradiction | :abandon
+  require open_before(reasoning.steps, ending).last() == guess
+  claim every cited in reasoning.steps[later].cites { not (guess <= cited < ending) }
+
+  steps = reasoning.steps
+  guesses_are_in_order(reasoning, ending - 1)
+  prove is_nested(steps, ending)
+  prove not steps[ending].assumptions.has(guess)
+  prove every cited in steps[later].cites { not (guess <= cited < ending) } by {
+    open_since_it_began(reasoning, guess, cited, ending - 1)
+    open_since_it_began(reasoning, guess, ending, later - 1)
+  }
+}
+
+proof fn guesses_are_in_order(reasoning: Reasoning, at: Size) {
+  require at < reasoning.steps.size
+
+  spec open = reasoning.steps[at].assumptions
+  claim every inner in 0..open.size {
+    every outer in 0..inner { open[outer] < open[inner] }
+  }
+
+  prove is_nested(reasoning.steps, at)
+  if at > 0 { guesses_are_in_order(reasoning, at - 1) }
+}
+
+proof fn open_since_it_began(reasoning: Reasoning, guess: Size, earlier: Size, at: Size) {
+  require at < reasoning.steps.size
+  claim if guess <= earlier <= at and reasoning.steps[at].assumptions.has(guess) {
+    reasoning.steps[earlier].assumptions.has(guess)
+  }
+
+  prove is_nested(reasoning.steps, at)
+
+  if at > earlier { open_since_it_began(reasoning, guess, earlier, at - 1) }
+}
