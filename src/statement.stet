@@ -1,0 +1,152 @@
+// One step as the host types it:
+//
+//     [LABEL:] [guess | contradiction | abandon | answer] [MARK, ...] ["WORDS"] [from CITATION, ...]
+import ./mark { Cell, Mark, Relation }
+import ./reasoning { Kind }
+import ./tokens { SyntaxError, Token }
+
+// `not g`, which is negated, cites the fact that the guess g was ruled out.
+pub data Citation { label: Text, is_negated: Bool }
+
+pub data Statement {
+  label: Text?,
+  kind: Kind,
+  marks: List<Mark>,
+  words: Text?,
+  citations: List<Citation>,
+}
+
+const keywords: List<Text> = ["guess", "contradiction", "abandon", "answer", "from", "not"]
+
+pub fn Statement.parse(tokens: [Token]) -> Statement {
+  var parser = Parser { rest: tokens }
+  statement = Statement {
+    label: parser.label(),
+    kind: parser.kind(),
+    marks: parser.marks(),
+    words: parser.words(),
+    citations: parser.citations(),
+  }
+
+  if not parser.rest.is_empty() {
+    fail SyntaxError { message: `expected a step such as: c: r1c2 = 3 "a remark" from a, not b` }
+  }
+
+  if statement.shape_problem() is some(message) { fail SyntaxError { message } }
+  statement
+}
+
+pub fn Statement.says_something(self) -> Bool { not @marks.is_empty() or @words is not none }
+
+// Says which part this kind of step lacks, or can't have.
+fn Statement.shape_problem(self) -> Str? {
+  cites = not @citations.is_empty()
+  match @kind {
+    :deduction | :guess if @label is none => "a deduction or a guess needs a label, such as `a:`"
+    :deduction | :guess if not @says_something() =>
+      "expected a mark such as `r1c2 = 3`, or some words in quotes"
+    :contradiction | :abandon if not @marks.is_empty() => "the end of a guess can't mark the grid"
+    :guess | :abandon if cites => "`guess` and `abandon` take no `from`"
+    :contradiction if not cites => "a contradiction needs `from`, and the steps that clash"
+    :answer if @says_something() and not cites => "a stated answer needs `from`, and its grounds"
+    else => none
+  }
+}
+
+// The marks and the words, without the label, the keyword or the citations.
+pub fn Statement.content(self) -> Text {
+  var parts = List<Text>()
+  if not @marks.is_empty() { parts.push(@marks.map(mark => "{mark}").join(", ")) }
+  if @words is some(words) { parts.push("\"{words}\"") }
+  parts.join(" ")
+}
+
+pub Citation is Shown {
+  fn text(self) -> Text {
+    if @is_negated { "not {@label}" } else { @label }
+  }
+}
+
+pub Statement is Shown {
+  fn text(self) -> Text {
+    var parts = List<Text>()
+    if @label is some(label) { parts.push("{label}:") }
+    if @kind != :deduction { parts.push(@kind.name) }
+    if @says_something() { parts.push(@content()) }
+    if not @citations.is_empty() {
+      parts.push("from {@citations.map(citation => "{citation}").join(", ")}")
+    }
+
+    parts.join(" ")
+  }
+}
+
+type Parser { rest: [Token] }
+
+fn Parser.eat(edit self, token: Token) -> Bool {
+  if @rest.is_empty() or @rest[0] != token { return false }
+  @rest = @rest[1..]
+  true
+}
+
+// Reads a label or a value.
+fn Parser.name(edit self, what: Str) -> Text {
+  [:word(name), ..] = @rest else fail SyntaxError { message: "expected {what}" }
+  if keywords.has(name) or name == "." { fail SyntaxError { message: "`{name}` can't be {what}" } }
+  @rest = @rest[1..]
+  name
+}
+
+fn Parser.label(edit self) -> Text? {
+  if @rest is not [_, :colon, ..] { return none }
+  label = @name("a label")
+  @rest = @rest[1..]
+  label
+}
+
+fn Parser.kind(edit self) -> Kind {
+  for kind in Kind.all {
+    if kind != :deduction and @eat(:word(kind.name)) { return kind }
+  }
+
+  :deduction
+}
+
+fn Parser.marks(edit self) -> List<Mark> {
+  if @rest is not [_, :equals | :differs, ..] { return [] }
+  var marks: List<Mark> = [@mark()]
+  while @eat(:comma) { marks.push(@mark()) }
+  marks
+}
+
+fn Parser.mark(edit self) -> Mark {
+  name = @name("a cell")
+  cell = Cell.parse(name) else fail SyntaxError { message: "`{name}` isn't a cell, such as r1c2" }
+  relation: Relation = if @eat(:equals) {
+    :equals
+  } else if @eat(:differs) {
+    :differs
+  } else {
+    fail SyntaxError { message: "expected `=` or `!=` after {name}" }
+  }
+
+  Mark { cell, relation, value: @name("a value") }
+}
+
+fn Parser.words(edit self) -> Text? {
+  [:quoted(words), ..] = @rest else return none
+  @rest = @rest[1..]
+  words
+}
+
+fn Parser.citations(edit self) -> List<Citation> {
+  if not @eat(:word("from")) { return [] }
+  var citations: List<Citation> = [@citation()]
+  while @eat(:comma) { citations.push(@citation()) }
+  citations
+}
+
+fn Parser.citation(edit self) -> Citation {
+  is_negated = @eat(:word("not"))
+  Citation { label: @name("a label"), is_negated }
+}

@@ -1,0 +1,60 @@
+// Splits one line of the notes into tokens.
+
+pub type Token = word(Text) | quoted(Text) | colon | comma | equals | differs
+
+pub data SyntaxError { message: Text }
+
+pub const blank = ascii_set(" \t")
+const word_ends = ascii_set(" \t:,=!\"")
+
+// A blank line, or one with only a comment, has no tokens.
+pub fn tokenize(line: Str) -> List<Token> {
+  var tokens = List<Token>(), rest = line
+  loop {
+    rest = rest[rest.skip(0, blank)..]
+    if rest.is_empty() or rest.starts_with("//") { return tokens }
+    (token, size) = first_token(rest)
+
+    // Tokens are printed again, so they mustn't be able to drive the terminal.
+    if rest[..size].chars.any(char => char != '\t' and char.is_unsafe_to_print()) {
+      fail SyntaxError { message: "this line has a control character" }
+    }
+
+    tokens.push(token)
+    rest = rest[size..]
+  }
+}
+
+// Returns the token that the text begins with, and its size in bytes.
+fn first_token(text: Str) -> (Token, Size) {
+  match text[0] {
+    ':' => (:colon, 1)
+    ',' => (:comma, 1)
+    '=' => (:equals, 1)
+    '!' if text.starts_with("!=") => (:differs, 2)
+    '!' => fail SyntaxError { message: "expected `=` after `!`" }
+    '"' => {
+      (words, some(_)) = text[1..].cut('"')
+        else fail SyntaxError { message: "a quote isn't closed" }
+      (:quoted(words), words.size + 2)
+    }
+    else => {
+      var size = 1
+      while size < text.size and not ends_word(text.bytes[size..]) { size += 1 }
+      (:word(text[..size]), size)
+    }
+  }
+}
+
+fn ends_word(rest: [u8]) -> Bool { word_ends.has(rest[0]) or rest.starts_with("//") }
+
+expect tokenize(" \t// nothing") == []
+
+expect tokenize("a:r1c1!=★,/// slant")
+  == [:word("a"), :colon, :word("r1c1"), :differs, :word("★"), :comma]
+
+expect tokenize(`= / "a // b" c// d`) == [:equals, :word("/"), :quoted("a // b"), :word("c")]
+
+test "a stray character is refused" {
+  expect tokenize(each("a!", `"open`, "a\u{1b}[2J", "\"\u{7}\"")) fails SyntaxError { .. }
+}
