@@ -1,0 +1,37 @@
+// A host's notes, once they've been read and found to be free of mistakes.
+part reader, citations
+
+import ./grid { Grid }
+import ./reasoning { Reasoning, is_usable }
+import ./statement { Citation, Statement }
+import ./tokens { SyntaxError, Token, blank, tokenize }
+
+pub data Entry { line_number: Int, indent: Text, statement: Statement }
+
+// A step has the same position in `entries` and in `reasoning`.
+pub type Notebook {
+  pub readonly givens: Grid = Grid(),
+  pub readonly entries: List<Entry> = [],
+  pub readonly reasoning: Reasoning = Reasoning(),
+  step_by_label: Map<Text, Size> = Map(),
+  ending_by_guess: Map<Size, Size> = Map(),
+}
+
+pub fn Notebook.find(self, label: Str) -> Size? { try @step_by_label.get(label) }
+
+// Nothing may follow the answer, so only the last step can be one.
+pub fn Notebook.answer(self) -> Size? {
+  last = try @reasoning.steps.last()
+  if last.kind == :answer { @reasoning.steps.size - 1 } else { none }
+}
+
+pub fn Notebook.open_guesses(self) -> [Size] { @reasoning.open_guesses(@reasoning.steps.size) }
+
+// Returns the guess that a contradiction or an `abandon` closed.
+pub fn Notebook.guess_ended_by(self, ending: Size) -> Size {
+  @reasoning.open_guesses(ending).last() else panic("an ending is inside a guess")
+}
+
+pub fn Notebook.guess_label(self, guess: Size) -> Str {
+  @entries[guess].statement.label else panic("every guess has a label")
+}

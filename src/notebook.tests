@@ -1,0 +1,102 @@
+fn mistakes_in(text: Str) -> List<Text> {
+  _ = Notebook.read(text) catch e {
+    return e.mistakes.map(mistake => "{mistake.line_number}: {mistake.message}")
+  }
+
+  []
+}
+
+// The steps begin on line 3, below a grid of one row.
+fn mistakes(steps: [Str]) -> List<Text> { mistakes_in("grid\n  . . 3\n" + steps.join("\n")) }
+
+test "a guess can cite what's around it, and its refutation can be cited afterward" {
+  expect mistakes([
+    "a: r1c1 != 3",
+    "g: guess r1c1 = 1",
+    "  h: guess r1c2 = 2",
+    "     contradiction from a, g, h",
+    "  contradiction from not h",
+    "answer r1c1 = 2 from a, not g",
+  ]) == []
+}
+
+test "nothing inside a closed guess can be cited" {
+  expect mistakes([
+    "g: guess r1c1 = 1",
+    "  a: r1c2 = 2 from g",
+    "  x: contradiction from a",
+    "h: guess r1c1 = 2",
+    "  b: r1c2 = 2 from a, g, x",
+  ])
+    == [
+      "7: can't cite `a`: it holds only inside guess g, which closed on line 5",
+      "7: can't cite `g`: it holds only inside guess g, which closed on line 5",
+      "7: can't cite `x`: it's inside guess g, which closed on line 5; cite `not g`",
+    ]
+}
+
+test "a contradiction rules out only the innermost guess, and only inside the outer one" {
+  expect mistakes([
+    "g: guess r1c1 = 1",
+    "  h: guess r1c2 = 2",
+    "    contradiction from g",
+    "  a: r1c1 = 2 from not g",
+    "  abandon",
+    "b: r1c2 = 1 from not h",
+  ])
+    == [
+      "6: can't cite `not g`: that guess is still open, and a contradiction rules out only the "
+        + "innermost guess",
+      "8: can't cite `not h`: it holds only inside guess g, which closed on line 7",
+    ]
+}
+
+test "abandoning a guess proves nothing" {
+  expect mistakes(["g: guess r1c1 = 1", "  x: abandon", "a: r1c1 = 2 from not g, x"]) == [
+    "5: can't cite `not g`: that guess was abandoned on line 4, which proves nothing",
+    "5: can't cite `x`: it's inside guess g, which closed on line 4",
+  ]
+}
+
+test "a step can't cite itself or a later one, or negate a deduction" {
+  expect mistakes(["a: r1c1 = 1 from a, b", "b: r1c2 = 2 from not a"]) == [
+    "3: can't cite `a`: no earlier step has that label",
+    "3: can't cite `b`: no earlier step has that label",
+    "4: can't cite `not a`: only a guess can be ruled out",
+  ]
+}
+
+test "indentation has to match the guesses" {
+  guess = "g: guess r1c1 = 1"
+  expect mistakes([guess, "a: r1c2 = 2"])
+    == ["4: guess g is still open: its block has to end with `contradiction` or `abandon`"]
+  expect mistakes([guess, "  abandon", "  a: r1c2 = 2"])
+    == ["5: this line is indented, but no guess is open"]
+  expect mistakes([guess, "  a: r1c2 = 2", each(" abandon", "   abandon", "\t\tabandon")])
+    == ["5: this line doesn't line up with the block of guess g"]
+  expect mistakes([guess, "\th: guess r1c2 = 2", "    abandon"])
+    == ["5: this line doesn't line up with the block of guess h"]
+}
+
+test "a step that's out of place is refused" {
+  expect mistakes(["abandon"]) == ["3: there's no open guess for `abandon` to end"]
+  expect mistakes(["g: guess r1c1 = 1", " answer"]) == ["4: the answer can't be inside a guess"]
+  expect mistakes(["answer", "answer"]) == ["4: no step can follow the answer"]
+  expect mistakes(["a: r1c1 = 1", "a: r1c2 = 2"]) == ["4: the label a is already used on line 3"]
+}
+
+test "a mark has to be on the grid" {
+  cell = each("r0c1", "r1c0", "r2c1", "r1c4", "r9223372036854775807c1")
+  expect mistakes(["a: {cell} = 1"]) == ["3: {cell} is outside the grid, which ends at r1c3"]
+}
+
+test "the notes begin with a rectangular grid" {
+  expect mistakes_in(each("", "grid", "a: r1c1 = 1")) == ["1: {missing_grid}"]
+  expect mistakes_in("grid\n. .") == ["2: {missing_grid}"]
+  expect mistakes_in("grid\n . .\n .") == ["3: this row has 1 cell, but the first has 2"]
+  expect mistakes_in("grid\n 1, 2") == ["2: expected a row of the grid, such as `1 . . 4`"]
+}
+
+test "comments, blank lines, CR LF and a byte-order mark are ignored" {
+  expect mistakes_in("\u{feff}// Title\r\ngrid\r\n\t.\r\n\r\na: r1c1 = 1\r\n   // aside\r\n") == []
+}

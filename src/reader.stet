@@ -1,0 +1,148 @@
+// Reads the notes line by line: the word `grid`, its indented rows, and then the steps.
+part of notebook
+
+pub data Mistake { line_number: Int, message: Text }
+pub data Rejected { mistakes: List<Mistake> }
+
+// A mistake that hasn't been given its line yet.
+type Problem { message: Text }
+
+fn Problem.new(message: Str) -> Problem { Problem { message } }
+
+const missing_grid = "the notes have to begin with `grid`, and its rows indented below it"
+
+type Reader {
+  notebook: Notebook = Notebook {},
+  has_heading: Bool = false,
+  mistakes: List<Mistake> = [],
+}
+
+// Reading goes on after a bad citation, so that they're all reported at once. Any other mistake
+// ends it, since the lines that follow would be judged on a misreading.
+pub fn Notebook.read(text: Str) -> Notebook {
+  var reader = Reader {}
+  for index, line in text.trim_prefix("\u{feff}").lines() {
+    line_number = index + 1
+    reader.read_line(line_number, line) catch e {
+      message = match e {
+        SyntaxError(error) => error.message
+        Problem(problem) => problem.message
+      }
+
+      fail Rejected { mistakes: reader.mistakes + [Mistake { line_number, message }] }
+    }
+  }
+
+  if reader.notebook.givens.height() == 0 {
+    reader.mistakes.push(Mistake { line_number: 1, message: missing_grid })
+  }
+
+  if not reader.mistakes.is_empty() { fail Rejected { mistakes: reader.mistakes } }
+  reader.notebook
+}
+
+fn Reader.read_line(edit self, line_number: Int, line: Str) {
+  tokens = tokenize(line)
+  if tokens.is_empty() { return }
+  indent = line[..line.skip(0, blank)]
+  if not @has_heading {
+    if tokens != [:word("grid")] { fail Problem(missing_grid) }
+    @has_heading = true
+  } else if @notebook.entries.is_empty() and not indent.is_empty() {
+    read_row(edit @notebook.givens, tokens)
+  } else if @notebook.givens.height() == 0 {
+    fail Problem(missing_grid)
+  } else {
+    @read_step(Entry { line_number, indent, statement: Statement.parse(tokens) })
+  }
+}
+
+fn read_row(edit grid: Grid, tokens: [Token]) {
+  var givens = List<Text>()
+  for token in tokens {
+    :word(given) = token else fail Problem("expected a row of the grid, such as `1 . . 4`")
+    givens.push(given)
+  }
+
+  if not grid.fits_row(givens.size) {
+    cells = givens.size.with_noun("cell", "cells")
+    fail Problem("this row has {cells}, but the first has {grid.width()}")
+  }
+
+  grid.add_row(givens)
+}
+
+fn Reader.read_step(edit self, take entry: Entry) {
+  if @notebook.answer() is not none { fail Problem("no step can follow the answer") }
+  @notebook.check_indent(entry.indent)
+  @notebook.check_names(entry.statement)
+
+  var cites = List<Size>()
+  for citation in entry.statement.citations {
+    cited = @notebook.resolve(citation) catch problem {
+      message = "can't cite `{citation}`: {problem.message}"
+      @mistakes.push(Mistake { line_number: entry.line_number, message })
+      continue
+    }
+
+    cites.push(cited)
+  }
+
+  @notebook.add(entry, cites)
+}
+
+// The next step belongs to the innermost open guess, and has to be indented to show it.
+fn Notebook.check_indent(self, indent: Str) {
+  guess = @open_guesses().last() else {
+    if not indent.is_empty() { fail Problem("this line is indented, but no guess is open") }
+    return
+  }
+
+  label = @guess_label(guess)
+  outer = @entries[guess].indent
+  if outer.starts_with(indent) {
+    fail Problem(
+      "guess {label} is still open: its block has to end with `contradiction` or `abandon`"
+    )
+  }
+
+  lines_up = if @entries.get(guess + 1) is some(first) {
+    indent == first.indent
+  } else {
+    indent.starts_with(outer)
+  }
+
+  if not lines_up {
+    fail Problem("this line doesn't line up with the block of guess {label}")
+  }
+}
+
+// The label has to be new, and the cells have to be on the grid.
+fn Notebook.check_names(self, statement: Statement) {
+  if statement.label is some(label) and @find(label) is some(earlier) {
+    fail Problem("the label {label} is already used on line {@entries[earlier].line_number}")
+  }
+
+  if statement.marks.first_where(mark => not @givens.has(mark.cell)) is some(stray) {
+    fail Problem(
+      "{stray.cell} is outside the grid, which ends at r{@givens.height()}c{@givens.width()}"
+    )
+  }
+}
+
+fn Notebook.add(edit self, take entry: Entry, cites: [Size]) {
+  proved require every cited in cites { is_usable(@reasoning.steps, cited, @reasoning.steps.size) }
+
+  step = @reasoning.steps.size
+  kind = entry.statement.kind
+  @reasoning.add(kind, cites) catch misplaced {
+    fail Problem(match misplaced {
+      :no_guess_to_end => "there's no open guess for `{kind.name}` to end"
+      :answer_inside_guess => "the answer can't be inside a guess"
+    })
+  }
+
+  if kind is :contradiction | :abandon { @ending_by_guess[@guess_ended_by(step)] = step }
+  if entry.statement.label is some(label) { @step_by_label[label] = step }
+  @entries.push(entry)
+}
