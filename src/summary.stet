@@ -1,0 +1,20 @@
+// What `check` says about notes that have no mistakes.
+import ./notebook { Notebook }
+
+pub fn summarize(notebook: Notebook) -> Text {
+  steps = notebook.reasoning.steps
+  ruled_out = steps.count(step => step.kind == :contradiction).with_noun("guess", "guesses")
+  abandoned = steps.count(step => step.kind == :abandon)
+  counts = "{steps.size.with_noun("step", "steps")}, {ruled_out} ruled out, {abandoned} abandoned"
+  "OK: {counts}.\n{progress(notebook)}\n"
+}
+
+fn progress(notebook: Notebook) -> Text {
+  if notebook.answer() is some(answer) {
+    return "The answer is on line {notebook.entries[answer].line_number}."
+  }
+
+  open = notebook.open_guesses()
+  if open.is_empty() { return "No answer yet." }
+  "No answer yet. Still open: {open.map(guess => notebook.guess_label(guess)).join(", ")}."
+}
