@@ -1,10 +1,16 @@
 // The puzzle's grid, and what's written in each of its cells.
-import ./mark { Cell }
+import ./mark { Cell, Mark }
 
-// A square has more than one value only when marks clash.
-type Square { values: Set<Text> = Set() }
+// A tentative mark was made inside a guess.
+pub type Certainty = settled | tentative
 
-pub type Grid { rows: List<List<Square>> = [] }
+pub data Square { values: Map<Text, Certainty> = Map(), crossed_out: Map<Text, Certainty> = Map() }
+
+pub fn Square.has_clash(self) -> Bool {
+  @values.size > 1 or @values.any((value, _) => @crossed_out.has(value))
+}
+
+pub type Grid { pub readonly rows: List<List<Square>> = [] }
 
 pub fn Grid.new() -> Grid { Grid {} }
 
@@ -20,13 +26,22 @@ pub fn Grid.fits_row(self, width: Size) -> Bool { @rows.is_empty() or width == @
 pub fn Grid.add_row(edit self, givens: [Text]) {
   require @fits_row(givens.size)
 
-  @rows.push(givens.map(given => if given == "." {
-    Square {}
-  } else {
-    Square { values: Set.of([given]) }
+  @rows.push(givens.map(given => {
+    var square = Square {}
+    if given != "." { square.values[given] = :settled }
+    square
   }))
 }
 
 pub fn Grid.has(self, cell: Cell) -> Bool {
   1 <= cell.row <= @height() and 1 <= cell.column <= @width()
+}
+
+pub fn Grid.square(self, cell: Cell) -> read Square { @rows[cell.row - 1][cell.column - 1] }
+
+// Repeating a settled mark inside a guess leaves it settled.
+pub fn Grid.write(edit self, mark: Mark, certainty: Certainty) {
+  edit square = @rows[mark.cell.row - 1][mark.cell.column - 1]
+  edit written = if mark.relation == :equals { square.values } else { square.crossed_out }
+  if written.get(mark.value) != :settled { written[mark.value] = certainty }
 }

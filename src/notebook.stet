@@ -1,7 +1,8 @@
 // A host's notes, once they've been read and found to be free of mistakes.
-part reader, citations
+part reader, citations, replay
 
-import ./grid { Grid }
+import ./grid { Certainty, Grid }
+import ./mark { Mark }
 import ./reasoning { Reasoning, is_usable }
 import ./statement { Citation, Statement }
 import ./tokens { SyntaxError, Token, blank, tokenize }

@@ -100,3 +100,34 @@ test "the notes begin with a rectangular grid" {
 test "comments, blank lines, CR LF and a byte-order mark are ignored" {
   expect mistakes_in("\u{feff}// Title\r\ngrid\r\n\t.\r\n\r\na: r1c1 = 1\r\n   // aside\r\n") == []
 }
+
+test "marks may clash only inside a guess" {
+  clash = "clashes with what's already in that cell, and no guess is open"
+  expect mistakes(["g: guess r1c3 = 1", "  abandon", "a: r1c3 = 3, r1c3 != 1"]) == []
+  expect mistakes(["a: r1c3 = 1"]) == ["3: r1c3 = 1 {clash}"]
+  expect mistakes(["g: guess r1c3 = 3", "  contradiction from g"]) == ["4: r1c3 != 3 {clash}"]
+  expect mistakes(["a: r1c1 != 1", "b: r1c1 = 1", "answer from c"])
+    == ["4: r1c1 = 1 {clash}", "5: can't cite `c`: no earlier step has that label"]
+}
+
+// Says what's in a grid of one cell after these steps: its values, and then what's crossed out.
+fn only_cell(steps: [Str]) -> Text {
+  grid = Notebook.read("grid\n .\n" + steps.join("\n")).grid_after(steps.size)
+  square = grid.rows[0][0]
+  marks = square.values.map((value, certainty) => "{certainty.name} {value}")
+    + square.crossed_out.map((value, certainty) => "{certainty.name} not {value}")
+  marks.join(", ")
+}
+
+test "a guess's marks are tentative, and vanish when it's abandoned" {
+  expect only_cell(["a: r1c1 != 2", "g: guess r1c1 = 1, r1c1 != 2"]) == "tentative 1, settled not 2"
+  expect only_cell(["g: guess r1c1 = 1", " a: r1c1 != 2", " abandon"]) == ""
+}
+
+test "a contradiction writes the opposite of a guess that has just one mark" {
+  expect only_cell(["g: guess r1c1 = 1", " contradiction from g"]) == "settled not 1"
+  expect only_cell(["g: guess r1c1 != 1", " contradiction from g"]) == "settled 1"
+  expect only_cell(["g: guess r1c1 != 1, r1c1 != 2", " contradiction from g"]) == ""
+  expect only_cell([`g: guess "odd"`, " h: guess r1c1 = 2", "  contradiction from g, h"])
+    == "tentative not 2"
+}

@@ -37,6 +37,11 @@ pub fn Notebook.read(text: Str) -> Notebook {
     reader.mistakes.push(Mistake { line_number: 1, message: missing_grid })
   }
 
+  if reader.notebook.first_settled_clash() is some(clash) {
+    reader.mistakes.push(clash)
+    reader.mistakes.sort_by(mistake => mistake.line_number)
+  }
+
   if not reader.mistakes.is_empty() { fail Rejected { mistakes: reader.mistakes } }
   reader.notebook
 }

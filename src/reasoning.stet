@@ -66,6 +66,23 @@ pub fn Reasoning.is_known(self, fact: Size, count: Size) -> Bool {
   @steps[fact].assumptions.all(guess => open.has(guess))
 }
 
+// Lists the steps whose facts are known once the first `count` steps are made.
+pub fn Reasoning.known_facts(self, count: Size) -> List<Size> {
+  require count <= @steps.size
+  claim every fact: Size { result.has(fact) == is_usable(@steps, fact, count) }
+
+  var known = List<Size>()
+  for at in 0..count {
+    invariant every fact: Size {
+      known.has(fact) == (fact < at and is_usable(@steps, fact, count))
+    }
+
+    if @is_known(at, count) { known.push(at) }
+  }
+
+  known
+}
+
 pub fn Reasoning.add(edit self, kind: Kind, cites: [Size]) {
   proved require every cited in cites { is_usable(@steps, cited, @steps.size) }
   spec open = open_before(old @steps, (old @steps).size)

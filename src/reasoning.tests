@@ -4,15 +4,7 @@ fn reasoning_of(kinds: [Kind]) -> Reasoning {
   reasoning
 }
 
-fn known_after(kinds: [Kind]) -> List<Size> {
-  reasoning = reasoning_of(kinds)
-  var known = List<Size>()
-  for fact in 0..kinds.size {
-    if reasoning.is_known(fact, kinds.size) { known.push(fact) }
-  }
-
-  known
-}
+fn known_after(kinds: [Kind]) -> List<Size> { reasoning_of(kinds).known_facts(kinds.size) }
 
 test "a guess can use the facts of the guesses around it" {
   expect known_after([:deduction, :guess, :deduction, :guess]) == [0, 1, 2, 3]
