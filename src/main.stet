@@ -3,6 +3,7 @@ import cli
 import io
 import printf
 import system
+import ./drawing { draw }
 import ./notebook { Mistake, Notebook }
 import ./summary { summarize }
 
@@ -12,19 +13,42 @@ const exit_output_lost: u8 = 3
 
 // Checks a puzzle solver's what-if notes. FILE may be - for standard input.
 type Command =
-  | check(file: cli.FileOrDash)  // check that no deduction escapes its guess
+  | check(file: cli.FileOrDash)                // check that no deduction escapes its guess
+  | grid(file: cli.FileOrDash, StoppingPoint)  // show the grid after a step, by default the last
+
+data StoppingPoint {
+  at: Text?,          // stop after the step with this label
+  line: LineNumber?,  // stop after this line of the file
+} where at is none or line is none, "give --at or --line, but not both"
+
+type LineNumber = Int where it >= 1
 
 Command is cli.Cli
+StoppingPoint is cli.Cli { at as "--at LABEL", line as "--line N" }
+
+// The notes are sound, but don't have what was asked for.
+data NotInNotes { message: Text }
+
+fn StoppingPoint.step_count(self, notebook: Notebook) -> Size {
+  if @at is some(label) {
+    step = notebook.find(label) else fail NotInNotes { message: "no step is labeled `{label}`" }
+    return step + 1
+  }
+
+  line = @line else return notebook.entries.size
+  notebook.entries.count(entry => entry.line_number <= line)
+}
 
 fn Command.path(self) -> Path? {
   match self {
-    :check(file) => file.path()
+    :check(file) | :grid(file, _) => file.path()
   }
 }
 
 fn Command.output(self, notebook: Notebook) -> Text {
   match self {
     :check(_) => summarize(notebook)
+    :grid(_, stop) => draw(notebook, stop.step_count(notebook))
   }
 }
 
@@ -55,7 +79,7 @@ fn main() -> u8 {
   command = cli.read<Command>("whatif") catch e { return cli.report(e) }
   source = read_source(command.path()) catch e { return report_error(exit_bad_request, "{e}") }
   notebook = Notebook.read(source.text) catch e { return report_mistakes(source.name, e.mistakes) }
-  output = command.output(notebook)
+  output = command.output(notebook) catch e { return report_error(exit_bad_request, e.message) }
   io.with_stdout(print => print(output)) catch e {
     return report_error(exit_output_lost, "the output is incomplete: {e}")
   }

@@ -27,10 +27,70 @@ test "check sums up sound notes, finished or not" with scenarios {
   })
 }
 
+test "grid brackets what rests on the open guesses" with scenarios {
+  with_tool(() => {
+    expect run_command("grid sudoku {each("--at h", "--line 16")}") == printed([
+      "After line 16: h: guess r1c3 = 3",
+      "Assuming g: r1c2 = 4",
+      "Assuming h: r1c3 = 3",
+      "",
+      "    c1  c2  c3  c4",
+      "r1   1  [4] [3] [3]",
+      "r2  [3]  .   .   2",
+      "r3   .   .   4   .",
+      "r4   .   3   .   1",
+    ])
+  })
+}
+
+test "grid shows the last step by default, with nothing from inside a guess" with scenarios {
+  with_tool(() => {
+    expect run_command("grid sudoku") == printed([
+      `After line 20: answer r1c4 = 4 "the last place for a 4 in row 1" from f`,
+      "",
+      "    c1  c2  c3  c4",
+      "r1   1   2   .   4",
+      "r2   .   .   .   2",
+      "r3   .   .   4   .",
+      "r4   .   3   .   1",
+    ])
+  })
+}
+
+test "grid lists clashes and what's crossed out, and lines up wide characters" with scenarios {
+  input = "grid\n 星星 . .\na: r1c2 != x, r1c3 != x\ng: guess r1c2 = x, r1c3 != y"
+  with_tool(() => {
+    expect run_command("grid - --line 1", input: input)
+      == printed(["Before the first step", "", "     c1  c2  c3", "r1  星星  .   ."])
+    expect run_command("grid -", input: input) == printed([
+      "After line 4: g: guess r1c2 = x, r1c3 != y",
+      "Assuming g: r1c2 = x, r1c3 != y",
+      "",
+      "     c1  c2  c3",
+      "r1  星星  !   .",
+      "",
+      "Crossed out:",
+      "  r1c3 != x, [y]",
+      "",
+      "Clashes:",
+      "  r1c2 = [x]",
+      "  r1c2 != x",
+    ])
+  })
+}
+
+test "grid refuses a step that isn't there" with scenarios {
+  with_tool(() => {
+    expect run_command("grid sudoku --at z") == refused(2, ["whatif: no step is labeled `z`"])
+    expect run_command("grid sudoku --line 0").exit_code == 2
+    expect run_command("grid sudoku --at a --line 8").stderr.contains("not both")
+  })
+}
+
 test "notes with mistakes get only a list of them" with scenarios {
   with_tool(() => {
     write_file("bad", sudoku.replace("from a, not g", "from d, not t"))
-    expect run_command("check bad") == refused(1, [
+    expect run_command("{each("check", "grid")} bad") == refused(1, [
       "bad:19: can't cite `d`: it holds only inside guess g, which closed on line 18",
       "bad:19: can't cite `not t`: that guess was abandoned on line 12, which proves nothing",
     ])
@@ -65,4 +125,5 @@ test "damaged notes are read or rejected, without a panic" (position: u16, new_b
   }
 
   expect summarize(notebook).starts_with("OK")
+  for count in 0..=notebook.entries.size { expect draw(notebook, count).contains("\nr1") }
 }
