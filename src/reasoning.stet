@@ -1,6 +1,6 @@
 // The structure of an argument: which guesses each step assumes, and what it may cite. Steps are
 // known by their positions. Labels, cells and text belong to other modules.
-part soundness
+part dependencies, soundness
 
 pub type Kind = deduction | guess | contradiction | abandon | answer
 

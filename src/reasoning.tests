@@ -28,3 +28,11 @@ test "an ending needs a guess, and an answer can't be in one" {
   expect reasoning_of([each(Kind.contradiction, Kind.abandon)]) fails :no_guess_to_end
   expect reasoning_of([:guess, :answer]) fails :answer_inside_guess
 }
+
+test "a conclusion needs its citations and their guesses, and not the detours" {
+  var reasoning = reasoning_of([:deduction, :deduction, :guess, :abandon, :guess, :deduction])
+  reasoning.add(:deduction, [1, 1])
+  reasoning.add(:contradiction, [6])
+  reasoning.add(:answer, [7])
+  expect reasoning.needed_for(8) == [1, 4, 6, 7, 8]
+}

@@ -1,0 +1,76 @@
+// Finds the steps that a conclusion needs.
+part of reasoning
+
+// A step depends on what it cites, and on the guesses that it was written inside.
+pub spec fn depends_on(steps: [Step], at: Int, ground: Size) -> Bool {
+  0 <= at < steps.size and (steps[at].cites.has(ground) or open_before(steps, at).has(ground))
+}
+
+pub fn Reasoning.needed_for(self, conclusion: Size) -> List<Size> {
+  require conclusion < @steps.size
+  claim result.has(conclusion)
+
+  // Nothing is missing.
+  claim every kept in result {
+    every ground: Size {
+      if depends_on(@steps, kept, ground) { result.has(ground) }
+    }
+  }
+
+  // Nothing is spare: each step is needed by a later one, and that chain ends at the conclusion.
+  claim every kept in result {
+    kept == conclusion or any user in result { kept < user and depends_on(@steps, user, kept) }
+  }
+
+  // The steps are in the order that they were written, and none is repeated.
+  claim every at in 1..result.size { result[at - 1] < result[at] }
+
+  is_needed = @flag_needed(conclusion)
+  var needed = List<Size>()
+  for at in 0..is_needed.size {
+    invariant every step: Size { needed.has(step) == (step < at and is_needed[step]) }
+    invariant every next in 1..needed.size { needed[next - 1] < needed[next] }
+
+    if is_needed[at] { needed.push(at) }
+  }
+
+  needed
+}
+
+// Every dependency points backward, so one pass from the end finds them all.
+fn Reasoning.flag_needed(self, conclusion: Size) -> List<Bool> {
+  require conclusion < @steps.size
+  claim is_traced_from(@steps, result, conclusion, 0)
+
+  var is_needed = List.filled(@steps.size, false)
+  is_needed[conclusion] = true
+  for at in reverse 0..@steps.size {
+    invariant is_traced_from(@steps, is_needed, conclusion, at)
+
+    if is_needed[at] {
+      flag_all(edit is_needed, @steps[at].cites)
+      flag_all(edit is_needed, @open_guesses(at))
+    }
+  }
+
+  is_needed
+}
+
+// The flags are on the conclusion, and on just what the flagged steps from `first` on depend on.
+spec fn is_traced_from(steps: [Step], flags: [Bool], conclusion: Size, first: Size) -> Bool {
+  flags.size == steps.size and every ground in 0..flags.size {
+    flags[ground]
+      == (ground == conclusion
+        or any user in first..flags.size { flags[user] and depends_on(steps, user, ground) })
+  }
+}
+
+fn flag_all(edit flags: [Bool], chosen: [Size]) {
+  claim every at in 0..flags.size { flags[at] == ((old flags)[at] or chosen.has(at)) }
+
+  for done, step in chosen {
+    invariant every at in 0..flags.size { flags[at] == ((old flags)[at] or chosen[..done].has(at)) }
+
+    flags[step] = true
+  }
+}
