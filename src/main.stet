@@ -5,6 +5,7 @@ import printf
 import system
 import ./drawing { draw }
 import ./notebook { Mistake, Notebook }
+import ./recap { recap }
 import ./summary { summarize }
 
 const exit_bad_notes: u8 = 1
@@ -15,6 +16,7 @@ const exit_output_lost: u8 = 3
 type Command =
   | check(file: cli.FileOrDash)                // check that no deduction escapes its guess
   | grid(file: cli.FileOrDash, StoppingPoint)  // show the grid after a step, by default the last
+  | recap(file: cli.FileOrDash)                // print only the steps that the answer needed
 
 data StoppingPoint {
   at: Text?,          // stop after the step with this label
@@ -41,7 +43,7 @@ fn StoppingPoint.step_count(self, notebook: Notebook) -> Size {
 
 fn Command.path(self) -> Path? {
   match self {
-    :check(file) | :grid(file, _) => file.path()
+    :check(file) | :grid(file, _) | :recap(file) => file.path()
   }
 }
 
@@ -49,6 +51,11 @@ fn Command.output(self, notebook: Notebook) -> Text {
   match self {
     :check(_) => summarize(notebook)
     :grid(_, stop) => draw(notebook, stop.step_count(notebook))
+    :recap(_) => {
+      answer = notebook.answer()
+        else fail NotInNotes { message: "there's no `answer` to recap yet" }
+      recap(notebook, answer)
+    }
   }
 }
 

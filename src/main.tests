@@ -87,10 +87,49 @@ test "grid refuses a step that isn't there" with scenarios {
   })
 }
 
+test "recap drops the detours, even inside a guess that it keeps" with scenarios {
+  with_tool(() => {
+    expect run_command("recap sudoku") == printed([
+      "// Recap: 8 of 13 steps",
+      "grid",
+      "  1 . . .",
+      "  . . . 2",
+      "  . . 4 .",
+      "  . 3 . .",
+      "",
+      "a: r1c2 != 1, r1c2 != 3",
+      "g: guess r1c2 = 4",
+      "  d: r1c4 = 3 from g",
+      "  h: guess r1c3 = 3",
+      `    contradiction "two 3s in row 1" from d, h`,
+      `  contradiction "nothing fits r1c3" from not h`,
+      "f: r1c2 = 2 from a, not g",
+      `answer r1c4 = 4 "the last place for a 4 in row 1" from f`,
+    ])
+  })
+}
+
+test "a bare answer needs the first step that filled each cell" with scenarios {
+  grid = "grid\n  . . 3\n"
+  needed = "a: r1c1 = 1\ng: guess r1c2 != 2\n  contradiction from g"
+  spare = "b: r1c1 = 1\nc: r1c3 = 3\nd: r1c2 != 1"
+  with_tool(() => {
+    expect run_command("recap -", input: "{grid}{needed}\n{spare}\nanswer")
+      == printed(["// Recap: 4 of 7 steps", grid, needed, "answer"])
+  })
+}
+
+test "recap needs an answer" with scenarios {
+  with_tool(() => {
+    expect run_command("recap -", input: unfinished)
+      == refused(2, ["whatif: there's no `answer` to recap yet"])
+  })
+}
+
 test "notes with mistakes get only a list of them" with scenarios {
   with_tool(() => {
     write_file("bad", sudoku.replace("from a, not g", "from d, not t"))
-    expect run_command("{each("check", "grid")} bad") == refused(1, [
+    expect run_command("{each("check", "grid", "recap")} bad") == refused(1, [
       "bad:19: can't cite `d`: it holds only inside guess g, which closed on line 18",
       "bad:19: can't cite `not t`: that guess was abandoned on line 12, which proves nothing",
     ])

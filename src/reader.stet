@@ -81,7 +81,13 @@ fn Reader.read_step(edit self, take entry: Entry) {
   if @notebook.answer() is not none { fail Problem("no step can follow the answer") }
   @notebook.check_indent(entry.indent)
   @notebook.check_names(entry.statement)
+  cites = @grounds_of(entry)
+  @notebook.add(entry, cites)
+}
 
+// Returns the steps that an entry rests on, and notes each citation that isn't allowed.
+fn Reader.grounds_of(edit self, entry: Entry) -> List<Size> {
+  if entry.statement.is_whole_grid_answer() { return @notebook.steps_that_fill_cells() }
   var cites = List<Size>()
   for citation in entry.statement.citations {
     cited = @notebook.resolve(citation) catch problem {
@@ -93,7 +99,7 @@ fn Reader.read_step(edit self, take entry: Entry) {
     cites.push(cited)
   }
 
-  @notebook.add(entry, cites)
+  cites
 }
 
 // The next step belongs to the innermost open guess, and has to be indented to show it.

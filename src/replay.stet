@@ -17,11 +17,28 @@ fn Notebook.certainty_of(self, step: Size) -> Certainty {
 
 // A contradiction writes the opposite of its guess. If that guess had several marks, there's no
 // telling which was wrong, so it writes nothing.
-pub fn Notebook.marks_of(self, step: Size) -> List<Mark> {
+fn Notebook.marks_of(self, step: Size) -> List<Mark> {
   statement = @entries[step].statement
   if statement.kind != :contradiction { return statement.marks }
   [guessed] = @entries[@guess_ended_by(step)].statement.marks else return []
   [guessed.negated()]
+}
+
+// Lists the known steps that were the first to fill some cell.
+fn Notebook.steps_that_fill_cells(self) -> List<Size> {
+  claim every step in result { is_usable(@reasoning.steps, step, @reasoning.steps.size) }
+
+  var grid = copy @givens, fillers = List<Size>()
+  for fact in @reasoning.known_facts(@reasoning.steps.size) {
+    marks = @marks_of(fact)
+    if marks.any(mark => mark.relation == :equals and grid.square(mark.cell).values.is_empty()) {
+      fillers.push(fact)
+    }
+
+    for mark in marks { grid.write(mark, @certainty_of(fact)) }
+  }
+
+  fillers
 }
 
 // Inside a guess, a clash is how a contradiction shows. Outside them all, it's a slip. Only the

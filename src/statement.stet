@@ -36,7 +36,10 @@ pub fn Statement.parse(tokens: [Token]) -> Statement {
   statement
 }
 
-pub fn Statement.says_something(self) -> Bool { not @marks.is_empty() or @words is not none }
+// A bare `answer` means the grid as it's filled in.
+pub fn Statement.is_whole_grid_answer(self) -> Bool { @kind == :answer and @citations.is_empty() }
+
+fn Statement.says_something(self) -> Bool { not @marks.is_empty() or @words is not none }
 
 // Says which part this kind of step lacks, or can't have.
 fn Statement.shape_problem(self) -> Str? {
