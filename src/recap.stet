@@ -7,7 +7,7 @@ const indent = "  "
 pub fn recap(notebook: Notebook, answer: Size) -> Text {
   needed = notebook.reasoning.needed_for(answer)
   total = notebook.entries.size.with_noun("step", "steps")
-  var text = "// Recap: {needed.size} of {total}\n{grid_block(notebook.givens)}\n"
+  var text = "// Recap: {needed.size.with_commas()} of {total}\n{grid_block(notebook.givens)}\n"
   for step in needed {
     depth = notebook.reasoning.open_guesses(step).size
     text += "{indent.repeat(depth)}{notebook.entries[step].statement}\n"

@@ -4,7 +4,7 @@ import ./notebook { Notebook }
 pub fn summarize(notebook: Notebook) -> Text {
   steps = notebook.reasoning.steps
   ruled_out = steps.count(step => step.kind == :contradiction).with_noun("guess", "guesses")
-  abandoned = steps.count(step => step.kind == :abandon)
+  abandoned = steps.count(step => step.kind == :abandon).with_commas()
   counts = "{steps.size.with_noun("step", "steps")}, {ruled_out} ruled out, {abandoned} abandoned"
   "OK: {counts}.\n{progress(notebook)}\n"
 }

@@ -1,0 +1,44 @@
+#!/bin/sh
+# Runs each command on notes far longer, deeper and wider than a host would type.
+set -eu
+
+# A chain of 100,000 deductions, with an abandoned guess after each.
+awk 'BEGIN {
+  print "grid\n . .\ns0: r1c1 != 0"
+  for (i = 1; i < 100000; i++)
+    printf "s%d: r1c1 != %d from s%d\ng%d: guess r1c2 = 1\n abandon\n", i, i, i - 1, i
+  print "answer from s99999"
+}' > long
+
+# 2,000 nested guesses, each ruled out by way of the one inside it.
+awk 'BEGIN {
+  print "grid\n . ."
+  for (i = 0; i < 2000; i++) { print pad "g" i ": guess r1c1 = " i; pad = pad " " }
+  print pad "contradiction from g1999"
+  for (i = 1999; i > 0; i--) print substr(pad, 1, i) "contradiction from not g" i
+  print "answer from not g0"
+}' > deep
+
+# A 300x300 grid, filled a cell at a time.
+awk 'BEGIN {
+  print "grid"
+  for (c = 1; c <= 300; c++) row = row " ."
+  for (r = 1; r <= 300; r++) print row
+  for (r = 1; r <= 300; r++) for (c = 1; c <= 300; c++) printf "%d.%d: r%dc%d = x\n", r, c, r, c
+  print "answer"
+}' > wide
+
+# The arguments are a file, how many steps it has, and how many of them its answer needs.
+try_commands() {
+  "$PROGRAM" check "$1" > out
+  grep -q "^OK: $2 steps" out
+  "$PROGRAM" grid "$1" > out
+  grep -q '^After line .*: answer' out
+  "$PROGRAM" recap "$1" > recap
+  "$PROGRAM" check recap > out
+  grep -q "^OK: $3 steps" out
+}
+
+try_commands long 299,999 100,001
+try_commands deep 4,001 4,001
+try_commands wide 90,001 90,001
