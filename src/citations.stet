@@ -3,6 +3,13 @@ part of notebook
 
 fn Notebook.resolve(self, citation: Citation) -> Size {
   claim if succeeds { is_usable(@reasoning.steps, result, @reasoning.steps.size) }
+  claim if succeeds and not citation.is_negated { @find(citation.label) == result }
+
+  // `not g` always means a contradiction whose innermost guess was g.
+  claim if succeeds and citation.is_negated {
+    @reasoning.steps[result].kind == :contradiction
+      and open_before(@reasoning.steps, result).last() == @find(citation.label)
+  }
 
   named = @find(citation.label) else fail Problem("no earlier step has that label")
   kind = @reasoning.steps[named].kind

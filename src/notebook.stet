@@ -3,7 +3,7 @@ part reader, citations, replay
 
 import ./grid { Certainty, Grid }
 import ./mark { Mark }
-import ./reasoning { Reasoning, is_usable }
+import ./reasoning { Reasoning, is_usable, open_before }
 import ./statement { Citation, Statement }
 import ./tokens { SyntaxError, Token, blank, tokenize }
 
@@ -17,6 +17,9 @@ pub type Notebook {
   step_by_label: Map<Text, Size> = Map(),
   ending_by_guess: Map<Size, Size> = Map(),
 }
+  claim every guess, ending in @ending_by_guess {
+    open_before(@reasoning.steps, ending).last() == guess
+  }
 
 pub fn Notebook.find(self, label: Str) -> Size? { try @step_by_label.get(label) }
 
