@@ -68,9 +68,5 @@ spec fn is_traced_from(steps: [Step], flags: [Bool], conclusion: Size, first: Si
 fn flag_all(edit flags: [Bool], chosen: [Size]) {
   claim every at in 0..flags.size { flags[at] == ((old flags)[at] or chosen.has(at)) }
 
-  for done, step in chosen {
-    invariant every at in 0..flags.size { flags[at] == ((old flags)[at] or chosen[..done].has(at)) }
-
-    flags[step] = true
-  }
+  for step in chosen { flags[step] = true }
 }

@@ -40,7 +40,6 @@ proof fn true_under_assumptions(reasoning: Reasoning, truth: [Bool], fact: Size)
   decreases fact
 
   steps = reasoning.steps
-  prove is_nested(steps, fact) and is_right_by_itself(steps, truth, fact)
   if are_all_true(open_before(steps, fact), truth) {
     prove every cited in steps[fact].cites { is_true(cited, truth) } by {
       true_under_assumptions(reasoning, truth, cited)
@@ -57,8 +56,6 @@ pub proof fn nothing_escapes(reasoning: Reasoning, guess: Size, ending: Size, la
 
   steps = reasoning.steps
   guesses_are_in_order(reasoning, ending - 1)
-  prove is_nested(steps, ending)
-  prove not steps[ending].assumptions.has(guess)
   prove every cited in steps[later].cites { not (guess <= cited < ending) } by {
     open_since_it_began(reasoning, guess, cited, ending - 1)
     open_since_it_began(reasoning, guess, ending, later - 1)
@@ -73,7 +70,6 @@ proof fn guesses_are_in_order(reasoning: Reasoning, at: Size) {
     every outer in 0..inner { open[outer] < open[inner] }
   }
 
-  prove is_nested(reasoning.steps, at)
   if at > 0 { guesses_are_in_order(reasoning, at - 1) }
 }
 
@@ -82,8 +78,6 @@ proof fn open_since_it_began(reasoning: Reasoning, guess: Size, earlier: Size, a
   claim if guess <= earlier <= at and reasoning.steps[at].assumptions.has(guess) {
     reasoning.steps[earlier].assumptions.has(guess)
   }
-
-  prove is_nested(reasoning.steps, at)
 
   if at > earlier { open_since_it_began(reasoning, guess, earlier, at - 1) }
 }
