@@ -15,3 +15,17 @@ SPEC.md gives no notation, so README.md defines one. These choices could fairly 
 4. If each of my steps is right by itself, my answer is right, however wrong my guesses were.
 5. The recap has every step that my answer depends on, in the order I wrote them, and no others.
 6. The grid at a step shows what I knew then: nothing from later, and nothing from inside a closed guess.
+
+## Other rules that a user would notice
+- `grid` and `recap` print nothing but the mistakes if the notes have any, even after the step that was asked for.
+- Every bad citation is reported, and so is the first clash outside a guess. Any other mistake stops the reading at its line, and clashes aren't looked for then.
+- A contradiction needs `from`, and so does an answer with marks or words. `guess` and `abandon` take none, and neither ending takes marks.
+- A contradiction needn't cite its own guess. It still rules out that one alone.
+- A contradiction writes the opposite of its guess on the grid, if that guess had exactly one mark.
+- A label on `contradiction` or `abandon` is only for `--at`, and can't be cited.
+- The lines of a block have the same indentation, which is their guess's followed by more spaces or tabs. Other steps have none.
+- Labels and values are compared exactly as they're typed, and only a cell's name ignores case. They can't contain spaces, `:`, `,`, `=`, `!`, `"` or `//`, and in a step they can't be `.`, `guess`, `contradiction`, `abandon`, `answer`, `from` or `not`.
+- Notes are UTF-8, and have no control characters outside comments, apart from tabs.
+- `--line N` shows the grid after the last step at or above line N, or just the givens if there's none.
+- Crossed-out values are listed only for cells that are empty or that clash.
+- A recap keeps labels and quoted words, drops comments, and tidies the spacing.
