@@ -9,7 +9,6 @@ import ./tokens { SyntaxError, Token, blank, tokenize }
 
 pub data Entry { line_number: Int, indent: Text, statement: Statement }
 
-// A step has the same position in `entries` and in `reasoning`.
 pub type Notebook {
   pub readonly givens: Grid = Grid(),
   pub readonly entries: List<Entry> = [],
@@ -17,11 +16,29 @@ pub type Notebook {
   step_by_label: Map<Text, Size> = Map(),
   ending_by_guess: Map<Size, Size> = Map(),
 }
+  // A step has the same position, and the same kind, in `entries` and in `reasoning`.
+  claim @entries.size == @reasoning.steps.size
+  claim every step, entry in @entries { entry.statement.kind == @reasoning.steps[step].kind }
+
+  // A label belongs to one step.
+  claim every label, step in @step_by_label { has_label(@entries, step, label) }
+  claim every step, entry in @entries {
+    if entry.statement.label is some(label) { @step_by_label.get(label) == step }
+  }
+
   claim every guess, ending in @ending_by_guess {
     open_before(@reasoning.steps, ending).last() == guess
   }
 
-pub fn Notebook.find(self, label: Str) -> Size? { try @step_by_label.get(label) }
+pub spec fn has_label(entries: [Entry], step: Int, label: Str) -> Bool {
+  entries.get(step) is some(entry) and entry.statement.label is some(typed) and typed == label
+}
+
+pub fn Notebook.find(self, label: Str) -> Size? {
+  claim every step: Size { (result == step) == has_label(@entries, step, label) }
+
+  try @step_by_label.get(label)
+}
 
 // Nothing may follow the answer, so only the last step can be one.
 pub fn Notebook.answer(self) -> Size? {

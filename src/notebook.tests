@@ -66,6 +66,14 @@ test "a step can't cite itself or a later one, or negate a deduction" {
   ]
 }
 
+test "labels are compared exactly as they're typed" {
+  expect mistakes(["A: r1c1 = 1", "a: r1c2 = 2 from A", "answer from a, A"]) == []
+
+  (label, other) = each(("A", "a"), ("a", "A"), ("É", "é"), ("01", "1"), ("ab", "a"))
+  expect mistakes(["{label}: r1c1 = 1", "answer from {label}, {other}"])
+    == ["4: can't cite `{other}`: no earlier step has that label"]
+}
+
 test "indentation has to match the guesses" {
   guess = "g: guess r1c1 = 1"
   expect mistakes([guess, "a: r1c2 = 2"])

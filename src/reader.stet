@@ -143,6 +143,7 @@ fn Notebook.check_names(self, statement: Statement) {
 
 fn Notebook.add(edit self, take entry: Entry, cites: [Size]) {
   proved require every cited in cites { is_usable(@reasoning.steps, cited, @reasoning.steps.size) }
+  proved require if entry.statement.label is some(label) { @find(label) is none }
 
   step = @reasoning.steps.size
   kind = entry.statement.kind
@@ -153,7 +154,7 @@ fn Notebook.add(edit self, take entry: Entry, cites: [Size]) {
     })
   }
 
-  if kind is :contradiction | :abandon { @ending_by_guess[@guess_ended_by(step)] = step }
   if entry.statement.label is some(label) { @step_by_label[label] = step }
   @entries.push(entry)
+  if kind is :contradiction | :abandon { @ending_by_guess[@guess_ended_by(step)] = step }
 }
