@@ -1,14 +1,38 @@
 // Finds the step that a citation means, or says why it can't be cited.
 part of notebook
 
-fn Notebook.resolve(self, citation: Citation) -> Size {
-  claim if succeeds { is_usable(@reasoning.steps, result, @reasoning.steps.size) }
-  claim if succeeds and not citation.is_negated { @find(citation.label) == result }
+// `a` means the step labeled a, unless that's an ending. `not g` means a contradiction whose
+// innermost guess was g.
+pub spec fn Notebook.means(self, citation: Citation, step: Int) -> Bool {
+  meant = @reasoning.steps.get(step) else return false
+  if citation.is_negated {
+    meant.kind == :contradiction
+      and open_before(@reasoning.steps, step).last() is some(guess)
+      and has_label(@entries, guess, citation.label)
+  } else {
+    has_label(@entries, step, citation.label) and meant.kind is not :contradiction | :abandon
+  }
+}
 
-  // `not g` always means a contradiction whose innermost guess was g.
-  claim if succeeds and citation.is_negated {
-    @reasoning.steps[result].kind == :contradiction
-      and open_before(@reasoning.steps, result).last() == @find(citation.label)
+pub spec fn Notebook.mean_one_each(self, citations: [Citation], steps: [Size]) -> Bool {
+  citations.size == steps.size and every at in 0..steps.size { @means(citations[at], steps[at]) }
+}
+
+pub spec fn is_bare_answer(statement: Statement) -> Bool {
+  statement.kind == :answer and statement.citations.size == 0
+}
+
+// The proofs in reasoning.stet follow each step's `cites`. This ties those to what the host typed.
+pub spec fn Notebook.cites_as_typed(self) -> Bool {
+  every step, entry in @entries {
+    is_bare_answer(entry.statement)
+      or @mean_one_each(entry.statement.citations, @reasoning.steps[step].cites)
+  }
+}
+
+fn Notebook.resolve(self, citation: Citation) -> Size {
+  claim if succeeds {
+    @means(citation, result) and is_usable(@reasoning.steps, result, @reasoning.steps.size)
   }
 
   named = @find(citation.label) else fail Problem("no earlier step has that label")

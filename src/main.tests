@@ -109,6 +109,17 @@ test "recap drops the detours, even inside a guess that it keeps" with scenarios
   })
 }
 
+test "recap follows every citation of a step, however many it has" with scenarios {
+  grid = "grid\n  .\n"
+  labels = List.filled_by(20, at => "s{at}")
+  needed = labels.map(label => "{label}: r1c1 != {label}").join("\n")
+  answer = "answer from {labels.join(", ")}"
+  with_tool(() => {
+    expect run_command("recap -", input: "{grid}{needed}\nspare: r1c1 != 0\n{answer}")
+      == printed(["// Recap: 21 of 22 steps", grid, needed, answer])
+  })
+}
+
 test "a bare answer needs the first step that filled each cell" with scenarios {
   grid = "grid\n  . . 3\n"
   needed = "a: r1c1 = 1\ng: guess r1c2 != 2\n  contradiction from g"

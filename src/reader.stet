@@ -16,10 +16,13 @@ type Reader {
   has_heading: Bool = false,
   mistakes: List<Mistake> = [],
 }
+  claim if @mistakes.is_empty() { @notebook.cites_as_typed() }
 
 // Reading goes on after a bad citation, so that they're all reported at once. Any other mistake
 // ends it, since the lines that follow would be judged on a misreading.
 pub fn Notebook.read(text: Str) -> Notebook {
+  claim if succeeds { result.cites_as_typed() }
+
   var reader = Reader {}
   for index, line in text.trim_prefix("\u{feff}").lines() {
     line_number = index + 1
@@ -87,9 +90,20 @@ fn Reader.read_step(edit self, take entry: Entry) {
 
 // Returns the steps that an entry rests on, and notes each citation that isn't allowed.
 fn Reader.grounds_of(edit self, entry: Entry) -> List<Size> {
+  claim identical(@notebook, old @notebook)
+  claim @mistakes.size >= (old @mistakes).size
+  claim if @mistakes.is_empty() and not is_bare_answer(entry.statement) {
+    @notebook.mean_one_each(entry.statement.citations, result)
+  }
+
   if entry.statement.is_whole_grid_answer() { return @notebook.steps_that_fill_cells() }
   var cites = List<Size>()
-  for citation in entry.statement.citations {
+  for at, citation in entry.statement.citations {
+    invariant @mistakes.size >= (old @mistakes).size
+    invariant if @mistakes.is_empty() {
+      @notebook.mean_one_each(entry.statement.citations[..at], cites)
+    }
+
     cited = @notebook.resolve(citation) catch problem {
       message = "can't cite `{citation}`: {problem.message}"
       @mistakes.push(Mistake { line_number: entry.line_number, message })

@@ -1,6 +1,7 @@
 // What `recap` prints: the notes again, without the detours. A recap is itself valid notes.
 import ./grid { Grid }
-import ./notebook { Notebook }
+import ./notebook { Notebook, has_label }
+import ./reasoning { depends_on, open_before }
 
 const indent = "  "
 
@@ -24,4 +25,25 @@ fn grid_block(givens: Grid) -> Text {
   }
 
   text
+}
+
+// Whoever reads a recap never meets a citation whose label it hasn't shown them.
+pub proof fn no_citation_dangles(notebook: Notebook, answer: Size, kept: Size, at: Size) {
+  require notebook.cites_as_typed()
+  require answer < notebook.entries.size and kept < notebook.entries.size
+  require at < notebook.entries[kept].statement.citations.size
+
+  spec needed = notebook.reasoning.needed_for(answer)
+  spec citation = notebook.entries[kept].statement.citations[at]
+  claim if needed.has(kept) {
+    any shown in needed {
+      shown < kept and has_label(notebook.entries, shown, citation.label)
+    }
+  }
+
+  steps = notebook.reasoning.steps
+  cited = steps[kept].cites[at]
+  prove notebook.means(citation, cited)
+  prove depends_on(steps, kept, cited)
+  if open_before(steps, cited).last() is some(guess) { prove depends_on(steps, cited, guess) }
 }
