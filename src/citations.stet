@@ -35,6 +35,13 @@ fn Notebook.resolve(self, citation: Citation) -> Size {
     @means(citation, result) and is_usable(@reasoning.steps, result, @reasoning.steps.size)
   }
 
+  // A fair citation is never refused.
+  claim every fact in 0..@reasoning.steps.size {
+    if @means(citation, fact) and is_usable(@reasoning.steps, fact, @reasoning.steps.size) {
+      succeeds and result == fact
+    }
+  }
+
   named = @find(citation.label) else fail Problem("no earlier step has that label")
   kind = @reasoning.steps[named].kind
   if citation.is_negated and kind != :guess { fail Problem("only a guess can be ruled out") }

@@ -3,7 +3,7 @@ part reader, citations, replay
 
 import ./grid { Certainty, Grid }
 import ./mark { Mark }
-import ./reasoning { Reasoning, is_usable, open_before }
+import ./reasoning { Reasoning, ends_only_once, is_usable, open_before }
 import ./statement { Citation, Statement }
 import ./tokens { SyntaxError, Token, blank, tokenize }
 
@@ -26,8 +26,15 @@ pub type Notebook {
     if entry.statement.label is some(label) { @step_by_label.get(label) == step }
   }
 
+  // Each ending is listed under the guess that it closed.
   claim every guess, ending in @ending_by_guess {
     open_before(@reasoning.steps, ending).last() == guess
+  }
+  claim every ending, step in @reasoning.steps {
+    if step.kind is :contradiction | :abandon {
+      open_before(@reasoning.steps, ending).last() is some(guess)
+        and @ending_by_guess.get(guess) == ending
+    }
   }
 
 pub spec fn has_label(entries: [Entry], step: Int, label: Str) -> Bool {

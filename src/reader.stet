@@ -170,5 +170,8 @@ fn Notebook.add(edit self, take entry: Entry, cites: [Size]) {
 
   if entry.statement.label is some(label) { @step_by_label[label] = step }
   @entries.push(entry)
-  if kind is :contradiction | :abandon { @ending_by_guess[@guess_ended_by(step)] = step }
+  if kind is :contradiction | :abandon and @reasoning.open_guesses(step).last() is some(guess) {
+    proof ends_only_once(@reasoning, guess, step)
+    @ending_by_guess[guess] = step
+  }
 }

@@ -18,7 +18,7 @@ pub type Reasoning { pub readonly steps: List<Step> = [] }
     every cited in @steps[at].cites { is_usable(@steps, cited, at) }
   }
   claim every at in 0..@steps.size {
-    every guess in @steps[at].assumptions { guess <= at }
+    every guess in @steps[at].assumptions { guess <= at and @steps[guess].kind == :guess }
   }
 
 pub type Misplaced = no_guess_to_end | answer_inside_guess

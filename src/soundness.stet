@@ -62,6 +62,20 @@ pub proof fn nothing_escapes(reasoning: Reasoning, guess: Size, ending: Size, la
   }
 }
 
+// No guess is ended twice, so one that was abandoned can't be ruled out as well.
+pub proof fn ends_only_once(reasoning: Reasoning, guess: Size, ending: Size) {
+  require ending < reasoning.steps.size
+  require open_before(reasoning.steps, ending).last() == guess
+  claim every earlier in 0..ending {
+    if reasoning.steps[earlier].kind is :contradiction | :abandon {
+      open_before(reasoning.steps, earlier).last() != guess
+    }
+  } by {
+    guesses_are_in_order(reasoning, earlier - 1)
+    open_since_it_began(reasoning, guess, earlier, ending - 1)
+  }
+}
+
 proof fn guesses_are_in_order(reasoning: Reasoning, at: Size) {
   require at < reasoning.steps.size
 
