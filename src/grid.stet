@@ -39,8 +39,29 @@ pub fn Grid.has(self, cell: Cell) -> Bool {
 
 pub fn Grid.square(self, cell: Cell) -> read Square { @rows[cell.row - 1][cell.column - 1] }
 
+// This is none for a mark that isn't on the grid.
+pub spec fn Grid.certainty_of(self, mark: Mark) -> Certainty? {
+  row = try @rows.get(mark.cell.row - 1)
+  square = try row.get(mark.cell.column - 1)
+  match mark.relation {
+    :equals => try square.values.get(mark.value)
+    :differs => try square.crossed_out.get(mark.value)
+  }
+}
+
+pub spec fn Grid.shows(self, mark: Mark) -> Bool { @certainty_of(mark) is not none }
+
 // Repeating a settled mark inside a guess leaves it settled.
 pub fn Grid.write(edit self, mark: Mark, certainty: Certainty) {
+  claim every other: Mark {
+    before = (old self).certainty_of(other)
+    if other == mark and before != :settled {
+      @certainty_of(other) == certainty
+    } else {
+      @certainty_of(other) == before
+    }
+  }
+
   edit square = @rows[mark.cell.row - 1][mark.cell.column - 1]
   edit written = if mark.relation == :equals { square.values } else { square.crossed_out }
   if written.get(mark.value) != :settled { written[mark.value] = certainty }
