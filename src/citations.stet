@@ -18,15 +18,18 @@ pub spec fn Notebook.mean_one_each(self, citations: [Citation], steps: [Size]) -
   citations.size == steps.size and every at in 0..steps.size { @means(citations[at], steps[at]) }
 }
 
-pub spec fn is_bare_answer(statement: Statement) -> Bool {
-  statement.kind == :answer and statement.citations.size == 0
-}
-
 // The proofs in reasoning.stet follow each step's `cites`. This ties those to what the host typed.
 pub spec fn Notebook.cites_as_typed(self) -> Bool {
   every step, entry in @entries {
-    is_bare_answer(entry.statement)
-      or @mean_one_each(entry.statement.citations, @reasoning.steps[step].cites)
+    @are_grounds(entry.statement, step, @reasoning.steps[step].cites)
+  }
+}
+
+pub spec fn Notebook.are_grounds(self, statement: Statement, step: Int, cites: [Size]) -> Bool {
+  if statement.kind == :answer and statement.citations.size == 0 {
+    every fact: Size { cites.has(fact) == @is_first_to_fill(fact, step) }
+  } else {
+    @mean_one_each(statement.citations, cites)
   }
 }
 

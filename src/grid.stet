@@ -51,6 +51,18 @@ pub spec fn Grid.certainty_of(self, mark: Mark) -> Certainty? {
 
 pub spec fn Grid.shows(self, mark: Mark) -> Bool { @certainty_of(mark) is not none }
 
+pub spec fn Grid.is_filled(self, cell: Cell) -> Bool {
+  any mark: Mark { mark.fills(cell) and @shows(mark) }
+}
+
+pub fn Grid.is_empty_at(self, cell: Cell) -> Bool {
+  claim result == not @is_filled(cell)
+
+  square = @square(cell)
+  prove every value, _ in square.values { @shows(Mark { cell, relation: :equals, value }) }
+  square.values.is_empty()
+}
+
 // Repeating a settled mark inside a guess leaves it settled.
 pub fn Grid.write(edit self, mark: Mark, certainty: Certainty) {
   claim every other: Mark {

@@ -130,6 +130,16 @@ test "a bare answer needs the first step that filled each cell" with scenarios {
   })
 }
 
+test "a bare answer needs a step if any one of its marks fills an empty cell" with scenarios {
+  grid = "grid\n  . . 3\n"
+  needed = "a: {each("r1c1 = 1, r1c2 != 1", "r1c2 != 1, r1c3 = 3, r1c1 = 1")}"
+  spare = each("b: r1c1 != 2", "b: r1c2 != 2, r1c3 = 3")
+  with_tool(() => {
+    expect run_command("recap -", input: "{grid}{spare}\n{needed}\nanswer")
+      == printed(["// Recap: 2 of 3 steps", grid, needed, "answer"])
+  })
+}
+
 test "recap needs an answer" with scenarios {
   with_tool(() => {
     expect run_command("recap -", input: unfinished)

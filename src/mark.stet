@@ -22,6 +22,8 @@ pub fn Mark.negated(self) -> Mark {
   Mark { ..self, relation: if @relation == :equals { :differs } else { :equals } }
 }
 
+pub spec fn Mark.fills(self, cell: Cell) -> Bool { @cell == cell and @relation == :equals }
+
 pub Cell is Shown {
   fn text(self) -> Text { "r{@row}c{@column}" }
 }

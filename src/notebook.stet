@@ -1,8 +1,8 @@
 // A host's notes, once they've been read and found to be free of mistakes.
-part reader, citations, replay
+part reader, citations, replay, bare_answer
 
 import ./grid { Certainty, Grid }
-import ./mark { Mark }
+import ./mark { Cell, Mark }
 import ./reasoning { Reasoning, ends_only_once, is_usable, open_before }
 import ./statement { Citation, Statement }
 import ./tokens { SyntaxError, Token, blank, tokenize }

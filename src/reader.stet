@@ -85,15 +85,17 @@ fn Reader.read_step(edit self, take entry: Entry) {
   @notebook.check_indent(entry.indent)
   @notebook.check_names(entry.statement)
   cites = @grounds_of(entry)
+  spec before = @notebook
   @notebook.add(entry, cites)
+  proof fillers_stay(before, @notebook)
 }
 
 // Returns the steps that an entry rests on, and notes each citation that isn't allowed.
 fn Reader.grounds_of(edit self, entry: Entry) -> List<Size> {
   claim identical(@notebook, old @notebook)
   claim @mistakes.size >= (old @mistakes).size
-  claim if @mistakes.is_empty() and not is_bare_answer(entry.statement) {
-    @notebook.mean_one_each(entry.statement.citations, result)
+  claim if @mistakes.is_empty() {
+    @notebook.are_grounds(entry.statement, @notebook.entries.size, result)
   }
 
   if entry.statement.is_whole_grid_answer() { return @notebook.steps_that_fill_cells() }

@@ -70,6 +70,9 @@ pub fn Reasoning.is_known(self, fact: Size, count: Size) -> Bool {
 pub fn Reasoning.known_facts(self, count: Size) -> List<Size> {
   require count <= @steps.size
   claim every fact: Size { result.has(fact) == is_usable(@steps, fact, count) }
+  claim every later in 0..result.size {
+    every earlier in 0..later { result[earlier] < result[later] }
+  }
 
   var known = List<Size>()
   for at in 0..count {

@@ -1,7 +1,8 @@
 // What `recap` prints: the notes again, without the detours. A recap is itself valid notes.
 import ./grid { Grid }
+import ./mark { Cell }
 import ./notebook { Notebook, has_label }
-import ./reasoning { depends_on, open_before }
+import ./reasoning { depends_on, is_usable, open_before }
 
 const indent = "  "
 
@@ -46,4 +47,27 @@ pub proof fn no_citation_dangles(notebook: Notebook, answer: Size, kept: Size, a
   prove notebook.means(citation, cited)
   prove depends_on(steps, kept, cited)
   if open_before(steps, cited).last() is some(guess) { prove depends_on(steps, cited, guess) }
+}
+
+// A cell that the notes end up filling is filled in the recap of a bare `answer` too.
+pub proof fn no_cell_is_lost(notebook: Notebook, answer: Size, fact: Size, cell: Cell) {
+  require notebook.cites_as_typed() and answer < notebook.entries.size
+  require notebook.entries[answer].statement.is_whole_grid_answer()
+  require is_usable(notebook.reasoning.steps, fact, answer) and notebook.fills(fact, cell)
+  require not notebook.givens.is_filled(cell)
+  claim any kept in notebook.reasoning.needed_for(answer) {
+    is_usable(notebook.reasoning.steps, kept, answer) and notebook.fills(kept, cell)
+  }
+
+  decreases fact
+
+  steps = notebook.reasoning.steps
+  if range_list(0, fact)
+        .first_where(step => is_usable(steps, step, answer) and notebook.fills(step, cell))
+      is some(earlier) {
+    no_cell_is_lost(notebook, answer, earlier, cell)
+  } else {
+    prove notebook.is_first_to_fill(fact, answer)
+    prove depends_on(steps, answer, fact)
+  }
 }

@@ -40,6 +40,10 @@ fn Notebook.write_step(self, edit grid: Grid, step: Size) {
     grid.shows(mark) == ((old grid).shows(mark) or @states(step, mark))
   }
 
+  claim every cell: Cell {
+    grid.is_filled(cell) == ((old grid).is_filled(cell) or @fills(step, cell))
+  }
+
   claim every mark: Mark {
     (grid.certainty_of(mark) == :settled)
       == ((old grid).certainty_of(mark) == :settled
@@ -62,23 +66,6 @@ fn Notebook.marks_of(self, step: Size) -> List<Mark> {
   if statement.kind != :contradiction { return statement.marks }
   [guessed] = @entries[@guess_ended_by(step)].statement.marks else return []
   [guessed.negated()]
-}
-
-// Lists the known steps that were the first to fill some cell.
-fn Notebook.steps_that_fill_cells(self) -> List<Size> {
-  claim every step in result { is_usable(@reasoning.steps, step, @reasoning.steps.size) }
-
-  var grid = copy @givens, fillers = List<Size>()
-  for fact in @reasoning.known_facts(@reasoning.steps.size) {
-    marks = @marks_of(fact)
-    if marks.any(mark => mark.relation == :equals and grid.square(mark.cell).values.is_empty()) {
-      fillers.push(fact)
-    }
-
-    @write_step(edit grid, fact)
-  }
-
-  fillers
 }
 
 // Inside a guess, a clash is how a contradiction shows. Outside them all, it's a slip. Only the
