@@ -5,8 +5,10 @@ import ./grid { Certainty }
 type Column = Int where 1 <= it <= 3
 type Action = deduce | guess | contradict | abandon
 
-// `picks` choose among the facts that may be cited.
-data Move { action: Action, column: Column, picks: (u8, u8) }
+// Each pick chooses one of the facts that may be cited.
+type Picks = List<u8> where it.size <= 6
+
+data Move { action: Action, column: Column, picks: Picks, labels_ending: Bool = false }
 
 // `support` has the positions of all the steps behind a fact, and its own.
 data Fact { name: Text, support: Set<Int> }
@@ -26,41 +28,55 @@ fn Host.notes(self) -> Text { heading + @lines.join("") }
 
 fn Host.write(edit self, line: Str) { @lines.push("{"  ".repeat(@below.size)}{line}\n") }
 
-// Returns the citations as they're typed, and the support of the step that makes them.
-fn Host.cite(self, picks: (u8, u8)) -> (Text, Set<Int>) {
+// Each label differs from one of its neighbors only by case.
+fn label_of(step: Int) -> Text { "{if step % 2 == 0 { "s" } else { "S" }}{step / 2}" }
+
+// Returns the `from` as it's typed, and the support of the step that has it.
+fn Host.cite(self, picks: [u8]) -> (Text, Set<Int>) {
   newest_first = @top.facts.reversed()
-  first = newest_first[picks.0 % newest_first.size]
-  second = newest_first[picks.1 % newest_first.size]
-  var support = first.support.union(second.support)
-  support.add(@lines.size)
-  ("{first.name}, {second.name}", support)
+  var names = List<Text>(), support = Set.of([Int(@lines.size)])
+  for pick in picks {
+    fact = newest_first[pick % newest_first.size]
+    names.push(fact.name)
+    support.add_all(fact.support)
+  }
+
+  (if names.is_empty() { "" } else { " from {names.join(", ")}" }, support)
+}
+
+fn at_least_one(picks: [u8]) -> List<u8> {
+  if picks.is_empty() { [0] } else { picks }
 }
 
 // Each step's value is its own position, so settled marks never clash.
 fn Host.make(edit self, move: Move) {
   step = @lines.size
-  (cited, support) = @cite(move.picks)
+  label = label_of(step)
+  ending_label = if move.labels_ending { "{label}: " } else { "" }
   match (move.action, @top.guess) {
     (:guess, _) => {
-      @write("s{step}: guess r1c{move.column} = {step}")
+      @write("{label}: guess r1c{move.column} = {step}")
       @below.push(@top)
       @top.guess = step
-      @top.facts.push(Fact { name: "s{step}", support: Set.of([Int(step)]) })
+      @top.facts.push(Fact { name: label, support: Set.of([Int(step)]) })
       @top.marks.push("r1c{move.column} = {step}")
     }
     (:contradict, some(guess)) => {
-      @write("contradiction from {cited}")
+      (cited, support) = @cite(at_least_one(move.picks))
+      @write("{ending_label}contradiction{cited}")
       discarded = @discard_sheet()
-      @top.facts.push(Fact { name: "not s{guess}", support: support.union(Set.of([guess])) })
+      name = "not {label_of(guess)}"
+      @top.facts.push(Fact { name, support: support.union(Set.of([guess])) })
       @top.marks.push(discarded.marks[@top.marks.size].replace("=", "!="))
     }
     (:abandon, some(_)) => {
-      @write("abandon")
+      @write("{ending_label}abandon")
       _ = @discard_sheet()
     }
     else => {
-      @write("s{step}: r1c{move.column} != {step} from {cited}")
-      @top.facts.push(Fact { name: "s{step}", support })
+      (cited, support) = @cite(move.picks)
+      @write("{label}: r1c{move.column} != {step}{cited}")
+      @top.facts.push(Fact { name: label, support })
       @top.marks.push("r1c{move.column} != {step}")
     }
   }
@@ -107,12 +123,13 @@ fn is_accepted(notes: Str) -> Bool {
   true
 }
 
-test "a step can cite just the facts on the top sheet" (moves: List<Move>) {
+test "a step can cite just the facts on the top sheet" (moves: List<Move>, picks: Picks) {
   host = host_after(moves)
+  lead = if picks.is_empty() { " from" } else { "{host.cite(picks).0}," }
   for step in 0..=host.lines.size {
-    for name in ["s{step}", "not s{step}"] {
+    for name in [label_of(step), "not {label_of(step)}"] {
       var tried = copy host
-      tried.write("s{host.lines.size}: \"next\" from {name}")
+      tried.write("{label_of(host.lines.size)}: \"next\"{lead} {name}")
       expect is_accepted(tried.notes()) == host.top.facts.any(fact => fact.name == name)
     }
   }
@@ -133,14 +150,11 @@ fn recap_of(notes: Str) -> Text {
   text.cut('\n').1 else panic("no heading")
 }
 
-test "the recap is the answer's support, and is its own recap" (
-  moves: List<Move>,
-  picks: (u8, u8),
-) {
+test "the recap is the answer's support, and is its own recap" (moves: List<Move>, picks: Picks) {
   var host = host_after(moves)
   while not host.below.is_empty() { host.make(Move { action: :contradict, column: 1, picks }) }
-  (cited, support) = host.cite(picks)
-  host.write("answer from {cited}")
+  (cited, support) = host.cite(at_least_one(picks))
+  host.write("answer{cited}")
 
   expected = heading + support.keys().sorted().map(step => "{host.lines[step]}").join("")
   expect recap_of(host.notes()) == expected
