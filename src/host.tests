@@ -1,27 +1,55 @@
 // A plain model of the notes, which shares no code with the program. It's a host with a pile of
 // sheets, who copies the top one for a guess and throws it away after.
 
+// There are few cells and values, so that marks often repeat and clash.
+pub type Row = Int where 1 <= it <= 2
 pub type Column = Int where 1 <= it <= 3
+
+pub table Value | typed: Str {
+  small_x       | "x"
+  capital_x     | "X"
+  seven         | "7"
+}
+
+pub data Pencil { row: Row, column: Column, fills: Bool, value: Value }
+
+pub fn Pencil.cell(self) -> Text { "r{@row}c{@column}" }
+
+pub fn Pencil.typed(self) -> Text { "{@cell()} {if @fills { "=" } else { "!=" }} {@value.typed}" }
+
+pub fn Pencil.clashes_with(self, other: Pencil) -> Bool {
+  if @cell() != other.cell() { return false }
+  if @value == other.value { @fills != other.fills } else { @fills and other.fills }
+}
+
+pub type Marks = List<Pencil> where it.size <= 4
 pub type Action = deduce | guess | contradict | abandon
 
 // Each pick chooses one of the facts that may be cited.
 pub type Picks = List<u8> where it.size <= 6
 
-pub data Move { action: Action, column: Column, picks: Picks, labels_ending: Bool = false }
+pub data Move { action: Action, marks: Marks = [], picks: Picks, labels_ending: Bool = false }
 
 // `support` has the positions of all the steps behind a fact, and its own.
-pub data Fact { name: Text, support: Set<Int> }
+pub data Fact { name: Text, support: Set<Int>, marks: List<Pencil>, is_settled: Bool }
 
-pub data Sheet { guess: Int? = none, facts: List<Fact> = [], marks: List<Text> = [] }
+pub data Sheet { guesses: List<Fact> = [], facts: List<Fact> = [] }
+
+pub fn Sheet.marks(self) -> List<Pencil> { givens + @facts.flat_map(fact => copy fact.marks) }
+
+pub fn Sheet.is_settled(self, mark: Pencil) -> Bool {
+  givens.has(mark) or @facts.any(fact => fact.is_settled and fact.marks.has(mark))
+}
 
 pub data Host {
   top: Sheet = Sheet {},
   below: List<Sheet> = [],
   lines: List<Text> = [],
-  marks_after_each_line: List<Set<Text>> = [],
+  top_after_each_line: List<Sheet> = [],
 }
 
-pub const heading = "grid\n  . . .\n\n"
+const heading = "grid\n  . . x\n  . . .\n\n"
+const givens: List<Pencil> = [Pencil { row: 1, column: 3, fills: true, value: :small_x }]
 
 pub fn Host.notes(self) -> Text { heading + @lines.join("") }
 
@@ -47,56 +75,95 @@ pub fn at_least_one(picks: [u8]) -> List<u8> {
   if picks.is_empty() { [0] } else { picks }
 }
 
-// Each step's value is its own position, so settled marks never clash.
+fn content(marks: [Pencil]) -> Text {
+  if marks.is_empty() { `"in words"` } else { marks.map(mark => mark.typed()).join(", ") }
+}
+
+// Marks may clash inside a guess. Outside them all, the host leaves out each one that would.
+fn Sheet.fitting(self, marks: [Pencil]) -> List<Pencil> {
+  if not @guesses.is_empty() { return marks }
+  var kept = List<Pencil>()
+  for mark in marks {
+    if not (@marks() + kept).any(other => mark.clashes_with(other)) { kept.push(mark) }
+  }
+
+  kept
+}
+
+fn opposite_of(guess: Fact) -> List<Pencil> {
+  [mark] = guess.marks else return []
+  [Pencil { ..mark, fills: not mark.fills }]
+}
+
+fn Host.can_rule_out(self, guess: Fact) -> Bool {
+  @below[@below.size - 1].fitting(opposite_of(guess)) == opposite_of(guess)
+}
+
 pub fn Host.make(edit self, move: Move) {
-  step = @lines.size
-  label = label_of(step)
+  label = label_of(@lines.size)
   ending_label = if move.labels_ending { "{label}: " } else { "" }
-  match (move.action, @top.guess) {
+  match (move.action, @top.guesses.last()) {
     (:guess, _) => {
-      @write("{label}: guess r1c{move.column} = {step}")
+      (_, support) = @cite([])
+      @write("{label}: guess {content(move.marks)}")
       @below.push(@top)
-      @top.guess = step
-      @top.facts.push(Fact { name: label, support: Set.of([Int(step)]) })
-      @top.marks.push("r1c{move.column} = {step}")
+      guess = Fact { name: label, support, marks: move.marks, is_settled: false }
+      @top.guesses.push(guess)
+      @top.facts.push(guess)
     }
-    (:contradict, some(guess)) => {
+    (:contradict, some(guess)) if @can_rule_out(guess) => {
       (cited, support) = @cite(at_least_one(move.picks))
       @write("{ending_label}contradiction{cited}")
-      discarded = @discard_sheet()
-      name = "not {label_of(guess)}"
-      @top.facts.push(Fact { name, support: support.union(Set.of([guess])) })
-      @top.marks.push(discarded.marks[@top.marks.size].replace("=", "!="))
+      @discard_sheet()
+      @learn("not {guess.name}", support.union(guess.support), opposite_of(guess))
     }
-    (:abandon, some(_)) => {
+    (:contradict | :abandon, some(_)) => {
       @write("{ending_label}abandon")
-      _ = @discard_sheet()
+      @discard_sheet()
     }
     else => {
       (cited, support) = @cite(move.picks)
-      @write("{label}: r1c{move.column} != {step}{cited}")
-      @top.facts.push(Fact { name: label, support })
-      @top.marks.push("r1c{move.column} != {step}")
+      marks = @top.fitting(move.marks)
+      @write("{label}: {content(marks)}{cited}")
+      @learn(label, support, marks)
     }
   }
 
-  settled = (@below.first() else @top).marks
-  @marks_after_each_line.push(Set.of(@top.marks.map(mark => if settled.has(mark) {
-    "{mark}"
-  } else {
-    "{mark}?"
-  })))
+  @top_after_each_line.push(@top)
 }
 
-fn Host.discard_sheet(edit self) -> Sheet {
-  under = @below.pop() else panic("a guess has a sheet below it")
-  replace(edit @top, under)
+fn Host.learn(edit self, name: Str, support: Set<Int>, marks: [Pencil]) {
+  @top.facts.push(Fact { name, support, marks, is_settled: @below.is_empty() })
+}
+
+fn Host.discard_sheet(edit self) {
+  @top = @below.pop() else panic("a guess has a sheet below it")
 }
 
 pub fn host_after(moves: [Move]) -> Host {
-  var host = Host { marks_after_each_line: [Set()] }
-  host.write(`s0: "a clue"`)
-  host.top.facts.push(Fact { name: "s0", support: Set.of([0]) })
+  var host = Host {}
+  host.make(Move { action: :deduce, picks: [] })  // Now there's always a fact to cite.
   for move in moves { host.make(move) }
   host
+}
+
+pub fn host_ready_to_answer(moves: [Move], picks: Picks) -> Host {
+  var host = host_after(moves)
+  while not host.below.is_empty() { host.make(Move { action: :contradict, picks }) }
+  host
+}
+
+pub fn Host.notes_with_only(self, steps: Set<Int>) -> Text {
+  heading + steps.keys().sorted().map(step => "{@lines[step]}").join("")
+}
+
+// Returns the support of a bare `answer` on the next line.
+pub fn Host.support_of_grid(self) -> Set<Int> {
+  var support = Set.of([Int(@lines.size)])
+  for filled in @top.marks().filter(mark => mark.fills and not givens.has(mark)) {
+    first = @top.facts.first_where(fact => fact.marks.has(filled)) else panic("a fact made it")
+    support.add_all(first.support)
+  }
+
+  support
 }

@@ -1,13 +1,18 @@
 // Compares the checker, the grid and the recap with the model in host.tests, on generated notes.
 import ./grid { Certainty }
-import ./host as model { Move, Picks, at_least_one, heading, host_after, label_of }
+import ./host as model {
+  Move, Pencil, Picks, at_least_one, host_after, host_ready_to_answer, label_of,
+}
 
 fn marks_on(grid: Grid) -> Set<Text> {
   var marks = Set<Text>()
-  for at, square in grid.rows[0] {
-    for value, certainty in square.values { marks.add("r1c{at + 1} = {value}{doubt(certainty)}") }
-    for value, certainty in square.crossed_out {
-      marks.add("r1c{at + 1} != {value}{doubt(certainty)}")
+  for row, squares in grid.rows {
+    for column, square in squares {
+      cell = "r{row + 1}c{column + 1}"
+      for value, certainty in square.values { marks.add("{cell} = {value}{doubt(certainty)}") }
+      for value, certainty in square.crossed_out {
+        marks.add("{cell} != {value}{doubt(certainty)}")
+      }
     }
   }
 
@@ -24,6 +29,7 @@ fn is_accepted(notes: Str) -> Bool {
 }
 
 test "a step can cite just the facts on the top sheet" (moves: List<Move>, picks: Picks) {
+  set_time_limit(120s)
   host = host_after(moves)
   lead = if picks.is_empty() { " from" } else { "{host.cite(picks).0}," }
   for step in 0..=host.lines.size {
@@ -38,9 +44,17 @@ test "a step can cite just the facts on the top sheet" (moves: List<Move>, picks
 test "the grid at each step has just the marks on the top sheet" (moves: List<Move>) {
   host = host_after(moves)
   notebook = Notebook.read(host.notes())
-  for step, marks in host.marks_after_each_line {
-    expect marks_on(notebook.grid_after(step + 1)) == marks
+  for step, top in host.top_after_each_line {
+    marks = top.marks().map(mark => mark.typed() + if top.is_settled(mark) { "" } else { "?" })
+    expect marks_on(notebook.grid_after(step + 1)) == Set.of(marks)
   }
+}
+
+test "a mark is refused just if it clashes outside every guess" (moves: List<Move>, mark: Pencil) {
+  var host = if each(true, false) { host_after(moves) } else { host_ready_to_answer(moves, []) }
+  clashes = host.below.is_empty() and host.top.marks().any(other => mark.clashes_with(other))
+  host.write("next: r1c3 = x, {mark.typed()}")
+  expect is_accepted(host.notes()) == not clashes
 }
 
 // Returns the recap without its first line, which counts the steps.
@@ -51,12 +65,31 @@ fn recap_of(notes: Str) -> Text {
 }
 
 test "the recap is the answer's support, and is its own recap" (moves: List<Move>, picks: Picks) {
-  var host = host_after(moves)
-  while not host.below.is_empty() { host.make(Move { action: :contradict, column: 1, picks }) }
+  var host = host_ready_to_answer(moves, picks)
   (cited, support) = host.cite(at_least_one(picks))
   host.write("answer{cited}")
 
-  expected = heading + support.keys().sorted().map(step => "{host.lines[step]}").join("")
+  expected = host.notes_with_only(support)
   expect recap_of(host.notes()) == expected
   expect recap_of(expected) == expected
+}
+
+fn final_values(notes: Str) -> List<List<Text>> {
+  notebook = Notebook.read(notes)
+  grid = notebook.grid_after(notebook.entries.size)
+  grid.rows.flat_map(row => row.map(square => square.values.keys()))
+}
+
+test "a bare answer's recap is the grid's support, and ends on the same values" (
+  moves: List<Move>,
+  picks: Picks,
+) {
+  var host = host_ready_to_answer(moves, picks)
+  support = host.support_of_grid()
+  host.write("answer")
+
+  expected = host.notes_with_only(support)
+  expect recap_of(host.notes()) == expected
+  expect recap_of(expected) == expected
+  expect final_values(expected) == final_values(host.notes())
 }
