@@ -75,7 +75,7 @@ pub fn at_least_one(picks: [u8]) -> List<u8> {
   if picks.is_empty() { [0] } else { picks }
 }
 
-fn content(marks: [Pencil]) -> Text {
+pub fn content(marks: [Pencil]) -> Text {
   if marks.is_empty() { `"in words"` } else { marks.map(mark => mark.typed()).join(", ") }
 }
 

@@ -79,6 +79,23 @@ test "grid lists clashes and what's crossed out, and lines up wide characters" w
   })
 }
 
+test "grid stops at the exact label, or at the last step on or above the line" with scenarios {
+  input = "grid\n .\nA: \"upper\"\n\na: guess \"lower\"\n// aside\n x: abandon\n"
+  (option, heading) = each(
+    ("--at A", `After line 3: A: "upper"`),
+    ("--at a", `After line 5: a: guess "lower"`),
+    ("--at x", "After line 7: x: abandon"),
+    ("--line 2", "Before the first step"),
+    ("--line 3", `After line 3: A: "upper"`),
+    ("--line 4", `After line 3: A: "upper"`),
+    ("--line 6", `After line 5: a: guess "lower"`),
+    ("--line 9223372036854775807", "After line 7: x: abandon"),
+  )
+  with_tool(() => {
+    expect run_command("grid - {option}", input: input).stdout.starts_with("{heading}\n")
+  })
+}
+
 test "grid refuses a step that isn't there" with scenarios {
   with_tool(() => {
     expect run_command("grid sudoku --at z") == refused(2, ["whatif: no step is labeled `z`"])
