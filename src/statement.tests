@@ -34,6 +34,48 @@ test "a step prints as it's written" {
   expect "{parse(line)}" == line
 }
 
+// These are close to keywords, cells, comments or each other.
+const names: List<Text> = [
+  "a", "A", "1", "01", "★", "Not", "fromage", "r1c1", "/", "a/b", "..", "deduction",
+]
+
+fn name_for(pick: u8) -> Text { names[pick % names.size] }
+
+test "every mark and citation is read as it's typed, and printed back" (
+  label: u8,
+  written: List<(u16, u16, Relation, u8)>,
+  cited: List<(u8, Bool)>,
+) {
+  gap = each("", " ", " \t")
+  var marks = List<Mark>(), typed_marks = List<Text>()
+  for (row, column, relation, value) in written {
+    marks.push(Mark { cell: Cell { row, column }, relation, value: name_for(value) })
+    sign = if relation == :equals { "=" } else { "!=" }
+    typed_marks.push("r{row}c{column}{gap}{sign}{gap}{name_for(value)}")
+  }
+
+  var citations = List<Citation>(), typed_citations = List<Text>()
+  for (name, is_negated) in cited {
+    citations.push(Citation { label: name_for(name), is_negated })
+    typed_citations.push(if is_negated { "not {gap}{name_for(name)}" } else { name_for(name) })
+  }
+
+  comma = "{gap},{gap}"
+  words = " From a,\tnot b // "
+  var line = "{name_for(label)}{gap}:{gap}{typed_marks.join(comma)}{gap}\"{words}\"{gap}"
+  if not cited.is_empty() { line += "from {typed_citations.join(comma)}" }
+
+  expected = Statement { label: name_for(label), kind: :deduction, marks, words, citations }
+  expect parse(line) == expected
+  expect parse("{expected}") == expected
+}
+
+test "a keyword can't be a label or a value" {
+  word = each(".", "guess", "contradiction", "abandon", "answer", "from", "not")
+  expect problem("{word}: r1c1 = 1") == "`{word}` can't be a label"
+  expect problem("a: r1c1 = {word}") == "`{word}` can't be a value"
+}
+
 test "a malformed step says what's wrong" {
   expect problem("a: r1 = 3") == "`r1` isn't a cell, such as r1c2"
   expect problem("a: r1c1 =") == "expected a value"
@@ -51,6 +93,11 @@ test "each kind of step has its own parts" {
   expect problem("a: from b") == "expected a mark such as `r1c2 = 3`, or some words in quotes"
   expect problem("abandon r1c1 != 1") == "the end of a guess can't mark the grid"
   expect problem("g: guess r1c1 = 1 from a") == "`guess` and `abandon` take no `from`"
+  expect problem("r1c1 = 1") == "a deduction or a guess needs a label, such as `a:`"
+  expect problem("g: guess") == "expected a mark such as `r1c2 = 3`, or some words in quotes"
+  expect problem("contradiction r1c1 = 1 from a") == "the end of a guess can't mark the grid"
+  expect problem("abandon from a") == "`guess` and `abandon` take no `from`"
+  expect problem(`answer "done"`) == "a stated answer needs `from`, and its grounds"
   expect problem("contradiction") == "a contradiction needs `from`, and the steps that clash"
   expect problem("answer r1c1 = 1") == "a stated answer needs `from`, and its grounds"
 }
