@@ -203,4 +203,7 @@ test "damaged notes are read or rejected, without a panic" (position: u16, new_b
 
   expect summarize(notebook).starts_with("OK")
   for count in 0..=notebook.entries.size { expect draw(notebook, count).contains("\nr1") }
+
+  answer = notebook.answer() else return
+  expect Notebook.read(recap(notebook, answer)).givens == notebook.givens
 }

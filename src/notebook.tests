@@ -1,3 +1,5 @@
+import ./host as model { Move, host_ready_to_answer }
+
 fn mistakes_in(text: Str) -> List<Text> {
   _ = Notebook.read(text) catch e {
     return e.mistakes.map(mistake => "{mistake.line_number}: {mistake.message}")
@@ -51,6 +53,13 @@ test "a contradiction rules out only the innermost guess, and only inside the ou
     ]
 }
 
+test "a lost fact is blamed on the innermost closed guess around it" {
+  inner: List<Str> = ["g: guess r1c1 = 1", " h: guess r1c2 = 2", `  a: "inside"`, "  abandon"]
+  blame = "can't cite `a`: it holds only inside guess h, which closed on line 6"
+  expect mistakes(inner + [" contradiction from a"]) == ["7: {blame}"]
+  expect mistakes(inner + [" abandon", "answer from a"]) == ["8: {blame}"]
+}
+
 test "abandoning a guess proves nothing" {
   expect mistakes(["g: guess r1c1 = 1", "  x: abandon", "a: r1c1 = 2 from not g, x"]) == [
     "5: can't cite `not g`: that guess was abandoned on line 4, which proves nothing",
@@ -86,22 +95,43 @@ test "indentation has to match the guesses" {
     == ["5: this line doesn't line up with the block of guess h"]
 }
 
+// A slip of indentation must never make a hypothesis look like a fact, or a fact like a hypothesis.
+test "a line that slips a level is refused" (moves: List<Move>) {
+  host = host_ready_to_answer(moves, [])
+  for at, line in host.lines {
+    var slipped = copy host
+    if line.strip_prefix("  ") is some(outdented) {
+      slipped.lines[at] = outdented
+      expect mistakes_in(slipped.notes()).size == 1
+    }
+
+    is_ending = line.contains("abandon") or line.contains("contradiction")
+    is_whole_block = is_ending and host.lines[at - 1].contains("guess")
+    slipped.lines[at] = "  {line}"
+    expect mistakes_in(slipped.notes()).size == if is_whole_block { 0 } else { 1 }
+  }
+}
+
 test "a step that's out of place is refused" {
   expect mistakes(["abandon"]) == ["3: there's no open guess for `abandon` to end"]
   expect mistakes(["g: guess r1c1 = 1", " answer"]) == ["4: the answer can't be inside a guess"]
-  expect mistakes(["answer", "answer"]) == ["4: no step can follow the answer"]
+  expect mistakes(["answer", each("answer", "a: r1c1 = 1", "g: guess r1c1 = 1")])
+    == ["4: no step can follow the answer"]
   expect mistakes(["a: r1c1 = 1", "a: r1c2 = 2"]) == ["4: the label a is already used on line 3"]
 }
 
 test "a mark has to be on the grid" {
   cell = each("r0c1", "r1c0", "r2c1", "r1c4", "r9223372036854775807c1")
-  expect mistakes(["a: {cell} = 1"]) == ["3: {cell} is outside the grid, which ends at r1c3"]
+  expect mistakes(["a: {each("", "r1c1 = 1, ", "guess ")}{cell} {each("=", "!=")} 1"])
+    == ["3: {cell} is outside the grid, which ends at r1c3"]
 }
 
 test "the notes begin with a rectangular grid" {
   expect mistakes_in(each("", "grid", "a: r1c1 = 1")) == ["1: {missing_grid}"]
   expect mistakes_in("grid\n. .") == ["2: {missing_grid}"]
   expect mistakes_in("grid\n . .\n .") == ["3: this row has 1 cell, but the first has 2"]
+  expect mistakes_in("grid\n .\n . .") == ["3: this row has 2 cells, but the first has 1"]
+  expect mistakes_in("{each("puzzle", "grid 1")}\n .") == ["1: {missing_grid}"]
   expect mistakes_in("grid\n 1, 2") == ["2: expected a row of the grid, such as `1 . . 4`"]
 }
 
@@ -116,6 +146,20 @@ test "marks may clash only inside a guess" {
   expect mistakes(["g: guess r1c3 = 3", "  contradiction from g"]) == ["4: r1c3 != 3 {clash}"]
   expect mistakes(["a: r1c1 != 1", "b: r1c1 = 1", "answer from c"])
     == ["4: r1c1 = 1 {clash}", "5: can't cite `c`: no earlier step has that label"]
+}
+
+test "only the first clash is reported, in its place among the bad citations" {
+  expect mistakes(["a: r1c1 = 1 from z", "b: r1c2 = x, r1c2 = X", "c: r1c1 = 2"]) == [
+    "3: can't cite `z`: no earlier step has that label",
+    "4: r1c2 = X clashes with what's already in that cell, and no guess is open",
+  ]
+}
+
+test "a mistake that stops the reading keeps the bad citations above it, and nothing else" {
+  expect mistakes(["a: r1c3 = 1 from z", "abandon", "b: r1c1 = 1 from y"]) == [
+    "3: can't cite `z`: no earlier step has that label",
+    "4: there's no open guess for `abandon` to end",
+  ]
 }
 
 // Says what's in a grid of one cell after these steps: its values, and then what's crossed out.

@@ -38,3 +38,9 @@ expect_text err 'no such file or folder'
 
 expect_exit 0 "$PROGRAM" --help
 expect_text out usage
+
+if [ -c /dev/full ]; then
+  printf 'grid\n .\n' > empty
+  expect_exit 3 sh -c '"$PROGRAM" check empty > /dev/full'
+  expect_text err 'the output is incomplete'
+fi
