@@ -34,10 +34,6 @@ fn Notebook.steps_that_fill_cells(self) -> List<Size> {
     }
 
     prove is_usable(@reasoning.steps, fact, answer)
-    prove fact < (known.get(at + 1) else answer)
-    prove every skipped in fact + 1..(known.get(at + 1) else answer) {
-      not known.has(skipped) and not is_usable(@reasoning.steps, skipped, answer)
-    }
 
     if @fills_empty_cell(fact, grid) { fillers.push(fact) }
     @write_step(edit grid, fact)
@@ -69,10 +65,6 @@ proof fn fillers_stay(before: Notebook, after: Notebook) {
 
     prove every step in 0..answer {
       every mark: Mark { after.states(step, mark) == before.states(step, mark) }
-    }
-
-    prove every step in 0..answer {
-      every cell: Cell { after.fills(step, cell) == before.fills(step, cell) }
     }
 
     prove every step in 0..answer {

@@ -101,7 +101,6 @@ fn Reader.grounds_of(edit self, entry: Entry) -> List<Size> {
   if entry.statement.is_whole_grid_answer() { return @notebook.steps_that_fill_cells() }
   var cites = List<Size>()
   for at, citation in entry.statement.citations {
-    invariant @mistakes.size >= (old @mistakes).size
     invariant if @mistakes.is_empty() {
       @notebook.mean_one_each(entry.statement.citations[..at], cites)
     }

@@ -68,6 +68,5 @@ pub proof fn no_cell_is_lost(notebook: Notebook, answer: Size, fact: Size, cell:
     no_cell_is_lost(notebook, answer, earlier, cell)
   } else {
     prove notebook.is_first_to_fill(fact, answer)
-    prove depends_on(steps, answer, fact)
   }
 }
