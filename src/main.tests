@@ -22,6 +22,10 @@ test "check sums up sound notes, finished or not" with scenarios {
       "OK: 2 steps, 0 guesses ruled out, 0 abandoned.",
       "No answer yet. Still open: g, h.",
     ])
+    expect run_command("check -", input: "{unfinished}  abandon") == printed([
+      "OK: 3 steps, 0 guesses ruled out, 1 abandoned.",
+      "No answer yet. Still open: g.",
+    ])
     expect run_command("check -", input: "grid\n .")
       == printed(["OK: 0 steps, 0 guesses ruled out, 0 abandoned.", "No answer yet."])
   })
@@ -154,6 +158,21 @@ test "a bare answer needs a step if any one of its marks fills an empty cell" wi
   with_tool(() => {
     expect run_command("recap -", input: "{grid}{spare}\n{needed}\nanswer")
       == printed(["// Recap: 2 of 3 steps", grid, needed, "answer"])
+  })
+}
+
+test "recap keeps the givens as they're typed, and tidies the rest" with scenarios {
+  input = "grid // title\n\tB   b 07\n ★ . guess\na:R2C2=B// aside\nend:answer"
+  with_tool(() => {
+    expect run_command("recap -", input: input) == printed([
+      "// Recap: 2 of 2 steps",
+      "grid",
+      "  B b 07",
+      "  ★ . guess",
+      "",
+      "a: r2c2 = B",
+      "end: answer",
+    ])
   })
 }
 
