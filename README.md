@@ -91,12 +91,22 @@ A recap is itself valid notes, so you can step through it with `grid`.
     answer r1c4 = 4 "the last place for a 4 in row 1" from f
 
 ## What's proved, and what's tested
-These are proved of the steps, once they've been read:
+These are proved of the steps, once each line has been parsed:
+- A label finds just the step that it was typed on, spelled exactly that way.
+- In notes that are accepted, a step rests on every citation that it lists, and on no others. A bare `answer` rests on just the steps outside every guess that were the first to fill a cell, counting a contradiction that ends an outermost guess.
 - A step cites only earlier steps, and never a closed guess, a fact from inside one, or an `abandon`.
-- A contradiction closes the innermost guess alone. `not g` is accepted only if a contradiction closed g itself, and the guesses around g are still open.
+- A contradiction closes the innermost guess alone, and no guess is ended twice. `not g` is accepted only if a contradiction closed g itself, and the guesses around g are still open.
+- Looking up a citation never fails if the citation is fair.
 - If each step is right, given what it cites and the guesses around it, then the answer is true, however wrong the guesses were.
-- The steps chosen for the recap are the answer and all that it depends on, in order, and no others.
+- The steps chosen for the recap are the answer and all that it depends on, in order, and no others. Each label that they cite is on an earlier one of them. For a bare `answer`, they fill every cell that the notes end up filling.
+- The grid at a step has just the givens and the marks that were known then: nothing from later, and nothing from inside a closed guess. A step's mark is settled just if it's a given or was established outside every guess.
 
-The rest is only tested: turning text into steps, looking up labels, accepting every fair citation, finding what a bare `answer` rests on, the grid, and all that's printed. The checker, the grid and the recap are compared with a plain model on generated notes, and each command is run on notes of 300,000 steps and on guesses nested 2,000 deep. Indexes and sizes are checked at run time.
+The proofs start after the parser and stop before the printing. They don't rule out a crash, since indexes and sizes are checked at run time. These are only tested:
+- turning text into givens and steps, and checking that the indentation matches the guesses
+- refusing a clash outside every guess, a cell that's off the grid, or a step after the answer
+- accepting a whole file that has no mistakes, and which mistakes are reported for one that has
+- choosing the step for `--at` and `--line`, the exit codes, and all that's printed
+
+The checker, the printed grid and the recap are compared with a plain model, src/host.tests, on generated notes. Those have up to six citations and four marks in a step, labels and values that differ only by case, clashes, and both kinds of answer. Each command is also run on notes of 300,000 steps and on guesses nested 2,000 deep.
 
 To read the code, start with the rules in src/reasoning.stet, and then src/reader.stet, which applies them to the text.
