@@ -81,6 +81,8 @@ fn read_row(edit grid: Grid, tokens: [Token]) {
 }
 
 fn Reader.read_step(edit self, take entry: Entry) {
+  claim if succeeds { @notebook.entries == old @notebook.entries + [old entry] }
+
   if @notebook.answer() is not none { fail Problem("no step can follow the answer") }
   @notebook.check_indent(entry.indent)
   @notebook.check_names(entry.statement)
