@@ -140,6 +140,18 @@ test "comments, blank lines, CR LF and a byte-order mark are ignored" {
   expect mistakes_in("\u{feff}// Title\r\ngrid\r\n\t.\r\n\r\na: r1c1 = 1\r\n   // aside\r\n") == []
 }
 
+test "a no-break or full-width space is refused, except in quotes and comments" {
+  (space, code) = each(("\u{a0}", "00A0"), ("\u{3000}", "3000"))
+  refusal = "this line has a special space, U+{code}; use a plain space or a tab"
+  closed: List<Str> = ["g: guess r1c1 = 1", "  a: r1c2 = 2 from g", "  abandon"]
+  escape = "b: r1c2 = 2{space}from{space}a"
+  expect mistakes(closed + [escape]) == ["6: {refusal}"]
+  expect mistakes(["a: r1c1 != 1{space}", "b: r1c1 = 1"]) == ["3: {refusal}"]
+  expect mistakes(["{space}a: r1c1 = 1"]) == ["3: {refusal}"]
+  expect mistakes_in("grid\n 1{space}.{space}.") == ["2: {refusal}"]
+  expect mistakes(["a: \"in{space}words\" //{space}aside"]) == []
+}
+
 test "marks may clash only inside a guess" {
   clash = "clashes with what's already in that cell, and no guess is open"
   expect mistakes(["g: guess r1c3 = 1", "  abandon", "a: r1c3 = 3, r1c3 != 1"]) == []
