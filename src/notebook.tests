@@ -1,4 +1,4 @@
-import ./host as model { Move, host_ready_to_answer }
+import ./host as model { Move, host_after, host_ready_to_answer }
 
 fn mistakes_in(text: Str) -> List<Text> {
   _ = Notebook.read(text) catch e {
@@ -150,6 +150,33 @@ test "a no-break or full-width space is refused, except in quotes and comments" 
   expect mistakes(["{space}a: r1c1 = 1"]) == ["3: {refusal}"]
   expect mistakes_in("grid\n 1{space}.{space}.") == ["2: {refusal}"]
   expect mistakes(["a: \"in{space}words\" //{space}aside"]) == []
+}
+
+fn list_spaces() -> List<Char> {
+  var spaces = List<Char>()
+  for code in 0..=0xffff {
+    if Char.of(u32(code)) is some(char) and char.is_space() and char != '\n' { spaces.push(char) }
+  }
+
+  spaces
+}
+
+const every_space = list_spaces()
+
+// Returns what the notes say, apart from their quoted words, or none if they're refused.
+fn meaning_of(notes: Str) -> (Grid, List<Statement>)? {
+  notebook = Notebook.read(notes) catch _ { return none }
+  (notebook.givens, notebook.entries.map(entry => Statement { ..entry.statement, words: none }))
+}
+
+test "no kind of space makes the notes mean something else" (moves: List<Move>, position: u16) {
+  notes = host_after(moves).notes()
+  at = Int(position) % notes.size
+  plain = meaning_of("{notes[..at]} {notes[at..]}")
+  for space in every_space {
+    meaning = meaning_of("{notes[..at]}{space}{notes[at..]}")
+    expect meaning is none or meaning == plain
+  }
 }
 
 test "marks may clash only inside a guess" {
