@@ -26,6 +26,7 @@ SPEC.md gives no notation, so README.md defines one. These choices could fairly 
 - The lines of a block have the same indentation, which is their guess's followed by more spaces or tabs. Other steps have none.
 - Labels and values are compared exactly as they're typed, and only a cell's name ignores case. They can't contain spaces, `:`, `,`, `=`, `!`, `"` or `//`, and in a step they can't be `.`, `guess`, `contradiction`, `abandon`, `answer`, `from` or `not`.
 - Notes are UTF-8, and have no control characters outside comments, apart from tabs.
+- Outside quotes and comments, any space but a plain one or a tab, such as a no-break or full-width space, is a mistake.
 - `--line N` shows the grid after the last step at or above line N, or just the givens if there's none.
 - Crossed-out values are listed only for cells that are empty or that clash.
 - A recap keeps labels and quoted words, drops comments, and tidies the spacing.

@@ -20,6 +20,14 @@ pub fn tokenize(line: Str) -> List<Token> {
       fail SyntaxError { message: "this line has a control character" }
     }
 
+    // A no-break space looks as if it ends a word, so one word could pass for `2 from a`.
+    if token is :word(word) and word.chars.first_where(char => char.is_space()) is some(space) {
+      code = Int(space).hex(4).upper_ascii()
+      fail SyntaxError {
+        message: "this line has a special space, U+{code}; use a plain space or a tab",
+      }
+    }
+
     tokens.push(token)
     rest = rest[size..]
   }
