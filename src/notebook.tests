@@ -60,6 +60,16 @@ test "a lost fact is blamed on the innermost closed guess around it" {
   expect mistakes(inner + [" abandon", "answer from a"]) == ["8: {blame}"]
 }
 
+test "`not h` isn't suggested once the guess around h has closed" {
+  expect mistakes([
+    "g: guess r1c1 = 1",
+    "  h: guess r1c2 = 2",
+    "    x: contradiction from h",
+    "  abandon",
+    "answer from x",
+  ]) == ["7: can't cite `x`: it's inside guess h, which closed on line 5"]
+}
+
 test "abandoning a guess proves nothing" {
   expect mistakes(["g: guess r1c1 = 1", "  x: abandon", "a: r1c1 = 2 from not g, x"]) == [
     "5: can't cite `not g`: that guess was abandoned on line 4, which proves nothing",
