@@ -1,4 +1,4 @@
-import ./host as model { Move, host_after, host_ready_to_answer }
+import ./host as model { Move, host_after, host_ready_to_answer, label_of }
 
 fn mistakes_in(text: Str) -> List<Text> {
   _ = Notebook.read(text) catch e {
@@ -68,6 +68,17 @@ test "`not h` isn't suggested once the guess around h has closed" {
     "  abandon",
     "answer from x",
   ]) == ["7: can't cite `x`: it's inside guess h, which closed on line 5"]
+}
+
+test "a citation that a message suggests can be made" (moves: List<Move>) {
+  set_time_limit(120s)
+  var host = if each(true, false) { host_after(moves) } else { host_ready_to_answer(moves, []) }
+  every_name = List.filled_by(host.lines.size, step => "{label_of(step)}, not {label_of(step)}")
+  host.write("next: \"next\" from {every_name.join(", ")}")
+  for mistake in mistakes_in(host.notes()) {
+    (_, some(advice)) = mistake.cut_text("; cite ") else continue
+    expect host.top.facts.any(fact => advice == "`{fact.name}`")
+  }
 }
 
 test "abandoning a guess proves nothing" {
