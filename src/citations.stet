@@ -50,7 +50,8 @@ fn Notebook.resolve(self, citation: Citation) -> Size {
   if citation.is_negated and kind != :guess { fail Problem("only a guess can be ruled out") }
   if kind is :contradiction | :abandon {
     guess = @guess_ended_by(named)
-    hint = if kind == :contradiction { "; cite `not {@guess_label(guess)}`" } else { "" }
+    is_ruled_out = @reasoning.is_known(named, @reasoning.steps.size)
+    hint = if is_ruled_out { "; cite `not {@guess_label(guess)}`" } else { "" }
     fail Problem("it's inside {@describe_closed(guess)}{hint}")
   }
 
