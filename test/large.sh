@@ -42,3 +42,16 @@ try_commands() {
 try_commands long 299,999 100,001
 try_commands deep 4,001 4,001
 try_commands wide 90,001 90,001
+
+# 100,000 citations from inside 4,000 open guesses. This takes well under a second, unless the work
+# for each citation grows with the depth.
+awk 'BEGIN {
+  print "grid\n . ."
+  for (i = 0; i < 4000; i++) { print pad "g" i ": guess r1c1 = " i; pad = pad " " }
+  printf "%sa: r1c2 = 1 from g0", pad
+  for (i = 1; i < 100000; i++) printf ", g3999"
+  print ""
+}' > open
+
+timeout 20 "$PROGRAM" grid open > out
+grep -q '^r1 *! *\[1\]$' out
