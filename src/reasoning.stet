@@ -2,6 +2,8 @@
 // known by their positions. Labels, cells and text belong to other modules.
 part dependencies, soundness
 
+import cost
+
 pub type Kind = deduction | guess | contradiction | abandon | answer
 
 // A contradiction's fact is that the guess which it ended is false.
@@ -60,6 +62,9 @@ pub fn Reasoning.open_guesses(self, count: Size) -> [Size] {
 pub fn Reasoning.is_known(self, fact: Size, count: Size) -> Bool {
   require count <= @steps.size
   claim result == is_usable(@steps, fact, count)
+
+  // This is asked for each citation, so its work mustn't grow with the notes or their depth.
+  claim cost.steps() <= 1
 
   if fact >= count or @steps[fact].kind == :abandon { return false }
   open = @open_guesses(count)
