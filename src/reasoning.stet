@@ -67,8 +67,13 @@ pub fn Reasoning.is_known(self, fact: Size, count: Size) -> Bool {
   claim cost.steps() <= 1
 
   if fact >= count or @steps[fact].kind == :abandon { return false }
-  open = @open_guesses(count)
-  @steps[fact].assumptions.all(guess => open.has(guess))
+
+  // Guesses close from the inside out, so if the innermost is still open, they all are.
+  assumptions = @steps[fact].assumptions
+  innermost = assumptions.last() else return true
+  proof guesses_keep_their_place(self, fact)
+  proof guesses_keep_their_place(self, count - 1)
+  @open_guesses(count).get(assumptions.size - 1) == innermost
 }
 
 // Lists the steps whose facts are known once the first `count` steps are made.

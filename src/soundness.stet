@@ -95,3 +95,13 @@ proof fn open_since_it_began(reasoning: Reasoning, guess: Size, earlier: Size, a
 
   if at > earlier { open_since_it_began(reasoning, guess, earlier, at - 1) }
 }
+
+// For as long as a guess is open, it has the same guesses around it.
+proof fn guesses_keep_their_place(reasoning: Reasoning, at: Size) {
+  require at < reasoning.steps.size
+
+  spec open = reasoning.steps[at].assumptions
+  claim every depth, guess in open { reasoning.steps[guess].assumptions == open[..depth + 1] }
+
+  if at > 0 { guesses_keep_their_place(reasoning, at - 1) }
+}
