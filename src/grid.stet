@@ -37,7 +37,7 @@ pub fn Grid.has(self, cell: Cell) -> Bool {
   1 <= cell.row <= @height() and 1 <= cell.column <= @width()
 }
 
-pub fn Grid.square(self, cell: Cell) -> read Square { @rows[cell.row - 1][cell.column - 1] }
+fn Grid.square(self, cell: Cell) -> read Square { @rows[cell.row - 1][cell.column - 1] }
 
 // This is none for a mark that isn't on the grid.
 pub spec fn Grid.certainty_of(self, mark: Mark) -> Certainty? {
@@ -61,6 +61,18 @@ pub fn Grid.is_empty_at(self, cell: Cell) -> Bool {
   square = @square(cell)
   prove every value, _ in square.values { @shows(Mark { cell, relation: :equals, value }) }
   square.values.is_empty()
+}
+
+pub fn Grid.has_clash_at(self, cell: Cell) -> Bool {
+  claim every mark: Mark {
+    every other: Mark {
+      if mark.cell == cell and @shows(mark) and @shows(other) and mark.clashes_with(other) {
+        result
+      }
+    }
+  }
+
+  @square(cell).has_clash()
 }
 
 // Repeating a settled mark inside a guess leaves it settled.

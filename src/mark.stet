@@ -24,6 +24,16 @@ pub fn Mark.negated(self) -> Mark {
 
 pub spec fn Mark.fills(self, cell: Cell) -> Bool { @cell == cell and @relation == :equals }
 
+// No grid can make both marks true.
+pub spec fn Mark.clashes_with(self, other: Mark) -> Bool {
+  @cell == other.cell
+    and if @value == other.value {
+      @relation != other.relation
+    } else {
+      @relation == :equals and other.relation == :equals
+    }
+}
+
 pub Cell is Shown {
   fn text(self) -> Text { "r{@row}c{@column}" }
 }

@@ -209,6 +209,12 @@ test "marks may clash only inside a guess" {
     == ["4: r1c1 = 1 {clash}", "5: can't cite `c`: no earlier step has that label"]
 }
 
+test "a settled clash is refused in the answer, and in notes that stop inside a guess" {
+  clash = "r1c3 = 1 clashes with what's already in that cell, and no guess is open"
+  expect mistakes(["a: r1c1 = 1", "answer r1c3 = 1 from a"]) == ["4: {clash}"]
+  expect mistakes(["a: r1c3 = 1", "g: guess r1c1 = 1"]) == ["3: {clash}"]
+}
+
 test "only the first clash is reported, in its place among the bad citations" {
   expect mistakes(["a: r1c1 = 1 from z", "b: r1c2 = x, r1c2 = X", "c: r1c1 = 2"]) == [
     "3: can't cite `z`: no earlier step has that label",

@@ -22,6 +22,7 @@ type Reader {
 // ends it, since the lines that follow would be judged on a misreading.
 pub fn Notebook.read(text: Str) -> Notebook {
   claim if succeeds { result.cites_as_typed() }
+  claim if succeeds { result.is_consistent(result.entries.size) }
 
   var reader = Reader {}
   for index, line in text.trim_prefix("\u{feff}").lines() {

@@ -68,15 +68,55 @@ fn Notebook.marks_of(self, step: Size) -> List<Mark> {
   [guessed.negated()]
 }
 
+// One of the first `count` steps states the mark, and rests on no guess.
+pub spec fn Notebook.settles(self, mark: Mark, count: Int) -> Bool {
+  any step, made in @reasoning.steps {
+    step < count and made.assumptions.size == 0 and @states(step, mark)
+  }
+}
+
+// No mark that those steps settle clashes with another, or with a given.
+pub spec fn Notebook.is_consistent(self, count: Int) -> Bool {
+  every mark: Mark {
+    every other: Mark {
+      if @settles(mark, count) and (@givens.shows(other) or @settles(other, count)) {
+        not mark.clashes_with(other)
+      }
+    }
+  }
+}
+
 // Inside a guess, a clash is how a contradiction shows. Outside them all, it's a slip. Only the
 // first is reported, since the rest may follow from it.
 fn Notebook.first_settled_clash(self) -> Mistake? {
+  claim if result is none { @is_consistent(@entries.size) }
+
   var grid = copy @givens
   for step, entry in @entries {
+    invariant every mark: Mark {
+      grid.shows(mark) == (@givens.shows(mark) or @settles(mark, step))
+    }
+
+    invariant @is_consistent(step)
+
     if @certainty_of(step) == :tentative { continue }
-    for mark in @marks_of(step) {
+    marks = @marks_of(step)
+    for at, mark in marks {
+      invariant every shown: Mark {
+        grid.shows(shown)
+          == (@givens.shows(shown) or @settles(shown, step) or marks[..at].has(shown))
+      }
+
+      invariant every made: Mark {
+        every other: Mark {
+          if (@settles(made, step) or marks[..at].has(made)) and grid.shows(other) {
+            not made.clashes_with(other)
+          }
+        }
+      }
+
       grid.write(mark, :settled)
-      if grid.square(mark.cell).has_clash() {
+      if grid.has_clash_at(mark.cell) {
         message = "{mark} clashes with what's already in that cell, and no guess is open"
         return Mistake { line_number: entry.line_number, message }
       }
