@@ -20,6 +20,11 @@ pub type Notebook {
   claim @entries.size == @reasoning.steps.size
   claim every step, entry in @entries { entry.statement.kind == @reasoning.steps[step].kind }
 
+  // Nothing follows the answer.
+  claim every at, step in @reasoning.steps {
+    if step.kind == :answer { at == @reasoning.steps.size - 1 }
+  }
+
   // A label belongs to one step.
   claim every label, step in @step_by_label { has_label(@entries, step, label) }
   claim every step, entry in @entries {
@@ -47,8 +52,11 @@ pub fn Notebook.find(self, label: Str) -> Size? {
   try @step_by_label.get(label)
 }
 
-// Nothing may follow the answer, so only the last step can be one.
 pub fn Notebook.answer(self) -> Size? {
+  claim every step: Size {
+    (result == step) == (@entries.get(step) is some(entry) and entry.statement.kind == :answer)
+  }
+
   last = try @reasoning.steps.last()
   if last.kind == :answer { @reasoning.steps.size - 1 } else { none }
 }

@@ -162,6 +162,7 @@ fn Notebook.check_names(self, statement: Statement) {
 fn Notebook.add(edit self, take entry: Entry, cites: [Size]) {
   proved require every cited in cites { is_usable(@reasoning.steps, cited, @reasoning.steps.size) }
   proved require if entry.statement.label is some(label) { @find(label) is none }
+  proved require @answer() is none
 
   step = @reasoning.steps.size
   kind = entry.statement.kind
