@@ -119,7 +119,8 @@ test "indentation has to match the guesses" {
 // A slip of indentation must never make a hypothesis look like a fact, or a fact like a hypothesis.
 test "a line that slips a level is refused" (moves: List<Move>) {
   set_time_limit(120s)
-  host = host_ready_to_answer(moves, [])
+  var host = host_ready_to_answer(moves, [])
+  host.write("answer")
   for at, line in host.lines {
     var slipped = copy host
     if line.strip_prefix("  ") is some(outdented) {
