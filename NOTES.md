@@ -3,10 +3,16 @@
 ## Open questions
 SPEC.md gives no notation, so README.md defines one. These choices could fairly go another way.
 
-- Should a deduction have to cite something? Today one with no `from` is trusted to follow from the puzzle and the guesses that are open. So a citation that the host forgets is neither checked nor kept in the recap.
+- Should a deduction have to cite something? Today one with no `from` is trusted to follow from the puzzle and the guesses that are open. So a citation that the host forgets is neither checked nor kept in the recap, and a fact from a closed guess is accepted if it's typed again with no `from`. The alternative is to require one, such as `from grid`.
 - Does a guess that fills the whole grid count as a solution? Today it doesn't: an answer inside a guess is refused.
 - Is leaving a block without a word the same as abandoning it? Today it's a mistake, since a slip of indentation would otherwise turn a hypothesis into a fact.
 - Is "a cell holds one value" one of the puzzle's own rules? Today it belongs to the notation: marks that clash outside every guess are a mistake. Inside a guess they're allowed.
+- Are crossed-out values part of a bare `answer`? Today only filled cells are, so its recap drops an uncited step that only crosses out, and the grid needn't be full. A puzzle that's solved by crossing out would want those steps kept.
+- If two steps fill the same cell, which does a bare `answer` need? Today it's the first, with any guess behind it, even if the recap keeps the second for another cell.
+- Are the words after a guess's mark part of the guess? Today they're a remark, so ruling out `guess r1c1 = 1 "and r1c2 is odd"` crosses the 1 out. If they were part of it, nothing would be crossed out.
+- Should a value in brackets be refused? Today `r1c1 = [3]` is accepted, and is drawn just like a 3 that was written inside a guess.
+- Should a keyword be refused as a given? Today it isn't, so a first step that's indented by mistake, such as `contradiction from g`, is read as a row if it has no punctuation and the grid is that many words wide.
+- Should values that look alike be the same? Today an invisible character, or another way of encoding an accent, makes a different value, so `r1c1 = é` may not clash with `r1c1 != é`.
 
 ## Rules that must always hold
 1. I can't cite a fact from inside a guess that's closed, or a step that I haven't written yet.
@@ -25,7 +31,7 @@ SPEC.md gives no notation, so README.md defines one. These choices could fairly 
 - A label on `contradiction` or `abandon` is only for `--at`, and can't be cited.
 - The lines of a block have the same indentation, which is their guess's followed by more spaces or tabs. Other steps have none.
 - Labels and values are compared exactly as they're typed, and only a cell's name ignores case. They can't contain spaces, `:`, `,`, `=`, `!`, `"` or `//`, and in a step they can't be `.`, `guess`, `contradiction`, `abandon`, `answer`, `from` or `not`.
-- Notes are UTF-8, and have no control characters outside comments, apart from tabs.
+- Notes are UTF-8, and have no control characters or text-direction marks outside comments, apart from tabs. A line ends only at LF or CR LF, so a comment runs on past a lone CR.
 - Outside quotes and comments, any space but a plain one or a tab, such as a no-break or full-width space, is a mistake.
 - `--line N` shows the grid after the last step at or above line N, or just the givens if there's none.
 - Crossed-out values are listed only for cells that are empty or that clash.

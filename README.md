@@ -8,7 +8,7 @@ Build it with `stet build`, which writes tmp/main, and put that on your PATH as 
     whatif grid FILE [--at LABEL | --line N]    show the grid after a step, by default the last
     whatif recap FILE                           print only the steps that the answer needed
 
-FILE may be `-` for standard input. The exit code is 1 if the notes have mistakes, 2 if the file, the label or the answer that you asked for isn't there or the command line is wrong, and 3 if output was lost.
+FILE may be `-` for standard input. The exit code is 1 if the notes have mistakes, 2 if the file, the label or the answer that you asked for isn't there or the command line is wrong, and 3 if output was lost. A closed pipe, as with `| head`, ends it quietly with 141.
 
 ## Writing notes
 This is examples/sudoku.txt:
@@ -96,17 +96,19 @@ These are proved of the steps, once each line has been parsed:
 - In notes that are accepted, a step rests on every citation that it lists, and on no others. A bare `answer` rests on just the steps outside every guess that were the first to fill a cell, counting a contradiction that ends an outermost guess.
 - A step cites only earlier steps, and never a closed guess, a fact from inside one, or an `abandon`.
 - A contradiction closes the innermost guess alone, and no guess is ended twice. `not g` is accepted only if a contradiction closed g itself, and the guesses around g are still open.
-- Looking up a citation never fails if the citation is fair.
+- Looking up a citation never fails if the citation is fair. Telling whether a fact may be cited takes no more work however deep its guesses are.
+- In notes that are accepted, no mark that's established outside every guess clashes with another such mark, or with a given.
+- If the notes have an answer, it's found, and no step follows it.
 - If each step is right, given what it cites and the guesses around it, then the answer is true, however wrong the guesses were.
 - The steps chosen for the recap are the answer and all that it depends on, in order, and no others. Each label that they cite is on an earlier one of them. For a bare `answer`, they fill every cell that the notes end up filling.
-- The grid at a step has just the givens and the marks that were known then: nothing from later, and nothing from inside a closed guess. A step's mark is settled just if it's a given or was established outside every guess.
+- The grid at a step has just the givens and the marks that were known then: nothing from later, and nothing from inside a closed guess. A mark that isn't a given is settled just if it was established outside every guess.
 
 The proofs start after the parser and stop before the printing. They don't rule out a crash, since indexes and sizes are checked at run time. These are only tested:
-- turning text into givens and steps, and checking that the indentation matches the guesses
-- refusing a clash outside every guess, a cell that's off the grid, or a step after the answer
+- turning text into settled givens and steps, with no line skipped, and checking that the indentation matches the guesses
+- refusing a cell that's off the grid
 - accepting a whole file that has no mistakes, and which mistakes are reported for one that has
-- choosing the step for `--at` and `--line`, the exit codes, and all that's printed
+- choosing the step for `--at` and `--line`, the exit codes, and all that's printed, including that the recap prints just the chosen steps
 
-The checker, the printed grid and the recap are compared with a plain model, src/host.tests, on generated notes. Those have up to six citations and four marks in a step, labels and values that differ only by case, clashes, and both kinds of answer. Each command is also run on notes of 300,000 steps and on guesses nested 2,000 deep.
+The checker, the printed grid and the recap are compared with a plain model, src/host.tests, on generated notes. Those have up to six citations and four marks in a step, labels and values that differ only by case, clashes, and both kinds of answer. Each command is also run on notes of 300,000 steps and on guesses nested 2,000 deep, and `grid` on 100,000 citations inside 4,000 open guesses.
 
 To read the code, start with the rules in src/reasoning.stet, and then src/reader.stet, which applies them to the text.
