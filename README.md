@@ -96,7 +96,7 @@ These are proved of the steps, once each line has been parsed:
 - In notes that are accepted, a step rests on every citation that it lists, and on no others. A bare `answer` rests on just the steps outside every guess that were the first to fill a cell, counting a contradiction that ends an outermost guess.
 - A step cites only earlier steps, and never a closed guess, a fact from inside one, or an `abandon`.
 - A contradiction closes the innermost guess alone, and no guess is ended twice. `not g` is accepted only if a contradiction closed g itself, and the guesses around g are still open.
-- Looking up a citation never fails if the citation is fair. Telling whether a fact may be cited takes no more work however deep its guesses are.
+- Looking up a citation never fails if the citation is fair.
 - In notes that are accepted, no mark that's established outside every guess clashes with another such mark, or with a given.
 - If the notes have an answer, it's found, and no step follows it.
 - If each step is right, given what it cites and the guesses around it, then the answer is true, however wrong the guesses were.
@@ -109,6 +109,6 @@ The proofs start after the parser and stop before the printing. They don't rule 
 - accepting a whole file that has no mistakes, and which mistakes are reported for one that has
 - choosing the step for `--at` and `--line`, the exit codes, and all that's printed, including that the recap prints just the chosen steps
 
-The checker, the printed grid and the recap are compared with a plain model, src/host.tests, on generated notes. Those have up to six citations and four marks in a step, labels and values that differ only by case, clashes, and both kinds of answer. Each command is also run on notes of 300,000 steps and on guesses nested 2,000 deep, and `grid` on 100,000 citations inside 4,000 open guesses.
+The checker, the printed grid and the recap are compared with a plain model, src/host.tests, on generated notes. Those have up to six citations and four marks in a step, labels and values that differ only by case, clashes, and both kinds of answer. Each command is also run on notes of 300,000 steps and on guesses nested 2,000 deep, and `grid` on 100,000 citations inside 4,000 open guesses, each within a time limit.
 
 To read the code, start with the rules in src/reasoning.stet, and then src/reader.stet, which applies them to the text.

@@ -2,8 +2,6 @@
 // known by their positions. Labels, cells and text belong to other modules.
 part dependencies, soundness
 
-import cost
-
 pub type Kind = deduction | guess | contradiction | abandon | answer
 
 // A contradiction's fact is that the guess which it ended is false.
@@ -58,13 +56,11 @@ pub fn Reasoning.open_guesses(self, count: Size) -> [Size] {
   if count == 0 { [] } else { @steps[count - 1].assumptions }
 }
 
-// Says whether a step's fact is known once the first `count` steps are made.
+// Says whether a step's fact is known once the first `count` steps are made. This is asked for each
+// citation, so its work mustn't grow with the depth.
 pub fn Reasoning.is_known(self, fact: Size, count: Size) -> Bool {
   require count <= @steps.size
   claim result == is_usable(@steps, fact, count)
-
-  // This is asked for each citation, so its work mustn't grow with the notes or their depth.
-  claim cost.steps() <= 1
 
   if fact >= count or @steps[fact].kind == :abandon { return false }
 

@@ -2,6 +2,9 @@
 # Runs each command on notes far longer, deeper and wider than a host would type.
 set -eu
 
+# Each run takes well under a second, unless its work grows faster than the notes.
+whatif() { timeout 20 "$PROGRAM" "$@"; }
+
 # A chain of 100,000 deductions, with an abandoned guess after each.
 awk 'BEGIN {
   print "grid\n . .\ns0: r1c1 != 0"
@@ -30,12 +33,12 @@ awk 'BEGIN {
 
 # The arguments are a file, how many steps it has, and how many of them its answer needs.
 try_commands() {
-  "$PROGRAM" check "$1" > out
+  whatif check "$1" > out
   grep -q "^OK: $2 steps" out
-  "$PROGRAM" grid "$1" > out
+  whatif grid "$1" > out
   grep -q '^After line .*: answer' out
-  "$PROGRAM" recap "$1" > recap
-  "$PROGRAM" check recap > out
+  whatif recap "$1" > recap
+  whatif check recap > out
   grep -q "^OK: $3 steps" out
 }
 
@@ -43,8 +46,7 @@ try_commands long 299,999 100,001
 try_commands deep 4,001 4,001
 try_commands wide 90,001 90,001
 
-# 100,000 citations from inside 4,000 open guesses. This takes well under a second, unless the work
-# for each citation grows with the depth.
+# 100,000 citations from inside 4,000 open guesses.
 awk 'BEGIN {
   print "grid\n . ."
   for (i = 0; i < 4000; i++) { print pad "g" i ": guess r1c1 = " i; pad = pad " " }
@@ -53,5 +55,5 @@ awk 'BEGIN {
   print ""
 }' > open
 
-timeout 20 "$PROGRAM" grid open > out
+whatif grid open > out
 grep -q '^r1 *! *\[1\]$' out
