@@ -3,13 +3,6 @@
 ## Open questions
 SPEC.md gives no notation, so README.md defines one. These choices could fairly go another way.
 
-- Should a deduction have to cite something? Today one with no `from` is trusted to follow from the puzzle and the guesses that are open. So a citation that the host forgets is neither checked nor kept in the recap, and a fact from a closed guess is accepted if it's typed again with no `from`. The alternative is to require one, such as `from grid`.
-- Does a guess that fills the whole grid count as a solution? Today it doesn't: an answer inside a guess is refused.
-- Is leaving a block without a word the same as abandoning it? Today it's a mistake, since a slip of indentation would otherwise turn a hypothesis into a fact.
-- Is "a cell holds one value" one of the puzzle's own rules? Today it belongs to the notation: marks that clash outside every guess are a mistake. Inside a guess they're allowed.
-- Are crossed-out values part of a bare `answer`? Today only filled cells are, so its recap drops an uncited step that only crosses out, and the grid needn't be full. A puzzle that's solved by crossing out would want those steps kept.
-- If two steps fill the same cell, which does a bare `answer` need? Today it's the first, with any guess behind it, even if the recap keeps the second for another cell.
-- Are the words after a guess's mark part of the guess? Today they're a remark, so ruling out `guess r1c1 = 1 "and r1c2 is odd"` crosses the 1 out. If they were part of it, nothing would be crossed out.
 - Should a value in brackets be refused? Today `r1c1 = [3]` is accepted, and is drawn just like a 3 that was written inside a guess.
 - Should a keyword be refused as a given? Today it isn't, so a first step that's indented by mistake, such as `contradiction from g`, is read as a row if it has no punctuation and the grid is that many words wide.
 - Should values that look alike be the same? Today an invisible character, or another way of encoding an accent, makes a different value, so `r1c1 = é` may not clash with `r1c1 != é`.
@@ -25,6 +18,10 @@ SPEC.md gives no notation, so README.md defines one. These choices could fairly 
 ## Other rules that a user would notice
 - `grid` and `recap` print nothing but the mistakes if the notes have any, even after the step that was asked for.
 - Every bad citation is reported, and so is the first clash outside a guess. Any other mistake stops the reading at its line, and clashes aren't looked for then.
+- Marks that clash outside every guess, with each other or with a given, are a mistake. Inside a guess they're allowed.
+- Leaving a block without `contradiction` or `abandon` is a mistake, since a slip of indentation would otherwise turn a hypothesis into a fact.
+- An answer inside a guess is a mistake, even if that guess fills the whole grid.
+- A bare `answer` needs the first step that filled a cell, with any guess behind it, even if the recap keeps a later step that fills the same cell.
 - A contradiction needs `from`, and so does an answer with marks or words. `guess` and `abandon` take none, and neither ending takes marks.
 - A contradiction needn't cite its own guess. It still rules out that one alone.
 - A contradiction writes the opposite of its guess on the grid, if that guess had exactly one mark.

@@ -48,6 +48,11 @@ The notes begin with `grid` and its indented rows, with spaces between the cells
 
 A label is any word or number, and is used once. It's optional on `contradiction`, `abandon` and `answer`. Notes may stop partway, even inside a guess, so you can check them as you solve.
 
+Take care with these:
+- A deduction with no `from` is trusted, so a citation that you forget is neither checked nor kept in the recap. Even a fact from a closed guess passes if you type it again with no `from`.
+- Words after a guess's mark are a remark, so ruling out `guess r1c1 = 1 "and r1c2 is odd"` crosses the 1 out. To guess both a mark and words, write two nested guesses.
+- A bare `answer` needs no step that only crosses out, unless a step that it needs cites that one. For a puzzle that's solved by crossing out, write `answer from` and the steps that did it.
+
 ## Using it
 Values in brackets were written inside an open guess, and `!` is a cell whose marks clash.
 
