@@ -193,6 +193,25 @@ test "notes with mistakes get only a list of them" with scenarios {
   })
 }
 
+// Every command has to stop at the slip, and so never reach the stray `abandon` below it.
+fn expect_slip(notes: Str, line_number: Int, message: Str) {
+  with_tool(() => {
+    expect run_command("{each("check", "grid", "recap")} -", input: "{notes}abandon\n")
+      == refused(1, ["standard input:{line_number}: {message}"])
+  })
+}
+
+test "a value that's copied with its brackets is refused" with scenarios {
+  message = "`[3]` can't be a value: leave out the brackets, which `grid` adds inside a guess"
+  (notes, line_number) = each(
+    ("grid\n  . .\na: r1c1 != [3]\nb: r1c1 = 3\n", 3),
+    ("grid\n  1 .\n  [3] .\n", 3),
+    ("grid\n  . .\n\ng: guess r1c1 = 1, r1c2 = [3]\n", 4),
+    ("grid\n  . .\na: r1c1 = 1\nanswer r1c2 = [3] from a\n", 4),
+  )
+  expect_slip(notes, line_number, message)
+}
+
 test "input that can't be read, and a wrong command line" with scenarios {
   with_tool(() => {
     write_file("binary", [u8(0xff)])
