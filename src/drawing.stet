@@ -1,7 +1,7 @@
 // What `grid` prints: where the host is, the cells, and the marks that don't fit in them.
 import unicode
 import ./grid { Certainty, Grid, Square }
-import ./mark { Cell }
+import ./mark { Cell, Value }
 import ./notebook { Notebook }
 
 // Draws the grid as it was once the first `count` steps were made.
@@ -70,10 +70,15 @@ fn face(square: Square) -> Text {
   }
 }
 
-fn show(values: Map<Text, Certainty>) -> Text {
-  values
-    .map((value, certainty) => if certainty == :tentative { "[{value}]" } else { "{value}" })
-    .join(", ")
+fn show(values: Map<Value, Certainty>) -> Text {
+  values.map((value, certainty) => show_value(value, certainty)).join(", ")
+}
+
+fn show_value(value: Value, certainty: Certainty) -> Text {
+  // Brackets always mean a guess.
+  claim (result.starts_with("[") and result.ends_with("]")) == (certainty == :tentative)
+
+  if certainty == :tentative { "[{value}]" } else { value }
 }
 
 // Spells out the marks of the chosen squares. It's empty if there are none.

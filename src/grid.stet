@@ -1,10 +1,13 @@
 // The puzzle's grid, and what's written in each of its cells.
-import ./mark { Cell, Mark }
+import ./mark { Cell, Mark, Value }
 
 // A tentative mark was made inside a guess.
 pub type Certainty = settled | tentative
 
-pub data Square { values: Map<Text, Certainty> = Map(), crossed_out: Map<Text, Certainty> = Map() }
+pub data Square {
+  values: Map<Value, Certainty> = Map(),
+  crossed_out: Map<Value, Certainty> = Map(),
+}
 
 pub fn Square.has_clash(self) -> Bool {
   @values.size > 1 or @values.any((value, _) => @crossed_out.has(value))

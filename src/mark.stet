@@ -3,8 +3,13 @@
 // Rows and columns count from 1, as the host writes them. A cell needn't be on the grid.
 pub data Cell { row: Int, column: Int }
 
+// The grid uses brackets to show what was written inside a guess, so no value has its own.
+pub type Value = Text where not is_in_brackets(it)
+
+pub fn is_in_brackets(text: Str) -> Bool { text.starts_with("[") and text.ends_with("]") }
+
 // `r1c2 = 3` fills a cell, and `r1c2 != 3` crosses a value out.
-pub data Mark { cell: Cell, relation: Relation, value: Text }
+pub data Mark { cell: Cell, relation: Relation, value: Value }
 
 pub table Relation | symbol: Str {
   equals           | "="
