@@ -3,7 +3,6 @@
 ## Open questions
 SPEC.md gives no notation, so README.md defines one. These choices could fairly go another way.
 
-- Should a value in brackets be refused? Today `r1c1 = [3]` is accepted, and is drawn just like a 3 that was written inside a guess.
 - Should a keyword be refused as a given? Today it isn't, so a first step that's indented by mistake, such as `contradiction from g`, is read as a row if it has no punctuation and the grid is that many words wide.
 - Should values that look alike be the same? Today an invisible character, or another way of encoding an accent, makes a different value, so `r1c1 = é` may not clash with `r1c1 != é`.
 
@@ -14,6 +13,7 @@ SPEC.md gives no notation, so README.md defines one. These choices could fairly 
 4. If each of my steps is right by itself, my answer is right, however wrong my guesses were.
 5. The recap has every step that my answer depends on, in the order I wrote them, and no others.
 6. The grid at a step shows what I knew then: nothing from later, and nothing from inside a closed guess.
+7. A value that the grid draws in brackets was written inside an open guess, and is never a given or a settled value.
 
 ## Other rules that a user would notice
 - `grid` and `recap` print nothing but the mistakes if the notes have any, even after the step that was asked for.

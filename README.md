@@ -34,7 +34,7 @@ This is examples/sudoku.txt:
     f: r1c2 = 2 from a, not g
     answer r1c4 = 4 "the last place for a 4 in row 1" from f
 
-The notes begin with `grid` and its indented rows, with spaces between the cells and `.` for an empty one. A value is any word, such as `7`, `B` or `★`. Then each line is a step, and `//` begins a comment.
+The notes begin with `grid` and its indented rows, with spaces between the cells and `.` for an empty one. A value is a word, such as `7`, `B` or `★`. It can't both begin with `[` and end with `]`, so leave out the brackets when you copy one from the grid. Then each line is a step, and `//` begins a comment.
 
 | Step | Meaning |
 |-|-|

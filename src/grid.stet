@@ -26,7 +26,7 @@ pub fn Grid.width(self) -> Size {
 pub fn Grid.fits_row(self, width: Size) -> Bool { @rows.is_empty() or width == @width() }
 
 // Adds a row of givens, in which "." is an empty cell.
-pub fn Grid.add_row(edit self, givens: [Text]) {
+pub fn Grid.add_row(edit self, givens: [Value]) {
   require @fits_row(givens.size)
 
   @rows.push(givens.map(given => {

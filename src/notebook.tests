@@ -162,6 +162,20 @@ test "comments, blank lines, CR LF and a byte-order mark are ignored" {
   expect mistakes_in("\u{feff}// Title\r\ngrid\r\n\t.\r\n\r\na: r1c1 = 1\r\n   // aside\r\n") == []
 }
 
+test "a word is refused as a value just if it has a bracket at each end" {
+  (first, last) = (each("[", "]", "3"), each("[", "]", "3"))
+  word = "{first}{each("", "3", "★", "][", "[3]")}{last}"
+  notes = each(" {word} .", " .\na: r1c1 = {word}", " .\ng: guess r1c1 != 1, r1c1 != {word}")
+  found = mistakes_in("grid\n{notes}")
+  expect found.size == if first == "[" and last == "]" { 1 } else { 0 }
+  expect found.all(mistake => mistake.contains("brackets"))
+}
+
+test "a lone bracket is a value, and labels, quotes and comments can have a pair" {
+  expect mistakes_in("grid\n [ . ] // [3]\n[1]: r1c2 = ], r1c2 != [ \"[3]\"\nanswer from [1]") == []
+  expect mistakes([" [1]: r1c1 = 1"]) == ["3: expected a row of the grid, such as `1 . . 4`"]
+}
+
 test "a no-break or full-width space is refused, except in quotes and comments" {
   (space, code) = each(("\u{a0}", "00A0"), ("\u{3000}", "3000"))
   refusal = "this line has a special space, U+{code}; use a plain space or a tab"

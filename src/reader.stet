@@ -67,12 +67,13 @@ fn Reader.read_line(edit self, line_number: Int, line: Str) {
 }
 
 fn read_row(edit grid: Grid, tokens: [Token]) {
-  var givens = List<Text>()
+  var words = List<Str>()
   for token in tokens {
-    :word(given) = token else fail Problem("expected a row of the grid, such as `1 . . 4`")
-    givens.push(given)
+    :word(word) = token else fail Problem("expected a row of the grid, such as `1 . . 4`")
+    words.push(word)
   }
 
+  givens = words.map(word => parse_value(word))
   if not grid.fits_row(givens.size) {
     cells = givens.size.with_noun("cell", "cells")
     fail Problem("this row has {cells}, but the first has {grid.width()}")

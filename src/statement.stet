@@ -1,7 +1,7 @@
 // One step as the host types it:
 //
 //     [LABEL:] [guess | contradiction | abandon | answer] [MARK, ...] ["WORDS"] [from CITATION, ...]
-import ./mark { Cell, Mark, Relation }
+import ./mark { Cell, Mark, Relation, Value }
 import ./reasoning { Kind }
 import ./tokens { SyntaxError, Token }
 
@@ -34,6 +34,12 @@ pub fn Statement.parse(tokens: [Token]) -> Statement {
 
   if statement.shape_problem() is some(message) { fail SyntaxError { message } }
   statement
+}
+
+pub fn parse_value(word: Str) -> Value {
+  Value.of(word) else fail SyntaxError {
+    message: "`{word}` can't be a value: leave out the brackets, which `grid` adds inside a guess",
+  }
 }
 
 // A bare `answer` means the grid as it's filled in.
@@ -133,7 +139,7 @@ fn Parser.mark(edit self) -> Mark {
     fail SyntaxError { message: "expected `=` or `!=` after {name}" }
   }
 
-  Mark { cell, relation, value: @name("a value") }
+  Mark { cell, relation, value: parse_value(@name("a value")) }
 }
 
 fn Parser.words(edit self) -> Text? {
