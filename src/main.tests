@@ -212,6 +212,16 @@ test "a value that's copied with its brackets is refused" with scenarios {
   expect_slip(notes, line_number, message)
 }
 
+test "an invisible character is refused, apart from one byte-order mark" with scenarios {
+  (notes, line_number, code) = each(
+    ("grid\n  . .\na: r1c1 = 1\u{200b}\nb: r1c1 != 1\n", 3, "200B"),
+    ("grid\n  . .\na: r1c1 !\u{2060}= 1\n", 3, "2060"),
+    ("grid\n  1\u{ad} .\n", 2, "00AD"),
+    ("\u{feff}\u{feff}grid\n  . .\n", 1, "FEFF"),
+  )
+  expect_slip(notes, line_number, "this line has an invisible character, U+{code}; delete it")
+}
+
 test "input that can't be read, and a wrong command line" with scenarios {
   with_tool(() => {
     write_file("binary", [u8(0xff)])
