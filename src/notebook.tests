@@ -215,6 +215,37 @@ test "no kind of space makes the notes mean something else" (moves: List<Move>, 
   }
 }
 
+// At any place in the notes, an invisible character is either named on its line or means nothing.
+fn try_invisible_characters(notes: Str, at: Size) {
+  (before, after) = (notes[..at], notes[at..])
+  line = before[(before.find_last('\n') else -1) + 1..]
+  is_in_prose = line.count("\"") % 2 == 1 or line.contains("//")
+  for (char, code) in [
+    ("\u{ad}", "00AD"),
+    ("\u{200b}", "200B"),
+    ("\u{2060}", "2060"),
+    ("\u{feff}", "FEFF"),
+  ] {
+    pasted = "{before}{char}{after}"
+    if is_in_prose or (at == 0 and code == "FEFF") {
+      expect meaning_of(pasted) is some(meaning) and meaning_of(notes) == meaning
+    } else {
+      expect mistakes_in(pasted)
+        == ["{before.count("\n") + 1}: this line has an invisible character, U+{code}; delete it"]
+    }
+  }
+}
+
+test "no invisible character goes unnoticed in generated notes" (moves: List<Move>, position: u16) {
+  notes = host_after(moves).notes()
+  try_invisible_characters(notes, Int(position) % (notes.size + 1))
+}
+
+test "no invisible character goes unnoticed beside any kind of token" {
+  notes = "grid // title\n 1 .\n\ng: guess r1c2 != 2 \"why\"\n contradiction from g, g\nanswer\n"
+  for at in 0..=notes.size { try_invisible_characters(notes, at) }
+}
+
 test "marks may clash only inside a guess" {
   clash = "clashes with what's already in that cell, and no guess is open"
   expect mistakes(["g: guess r1c3 = 1", "  abandon", "a: r1c3 = 3, r1c3 != 1"]) == []
