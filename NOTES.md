@@ -4,7 +4,6 @@
 SPEC.md gives no notation, so README.md defines one. These choices could fairly go another way.
 
 - Should a keyword be refused as a given? Today it isn't, so a first step that's indented by mistake, such as `contradiction from g`, is read as a row if it has no punctuation and the grid is that many words wide.
-- Should values that look alike be the same? Today an invisible character, or another way of encoding an accent, makes a different value, so `r1c1 = é` may not clash with `r1c1 != é`.
 
 ## Rules that must always hold
 1. I can't cite a fact from inside a guess that's closed, or a step that I haven't written yet.
@@ -30,6 +29,7 @@ SPEC.md gives no notation, so README.md defines one. These choices could fairly 
 - Labels and values are compared exactly as they're typed, and only a cell's name ignores case. They can't contain spaces, `:`, `,`, `=`, `!`, `"` or `//`, and in a step they can't be `.`, `guess`, `contradiction`, `abandon`, `answer`, `from` or `not`.
 - Notes are UTF-8, and have no control characters or text-direction marks outside comments, apart from tabs. A line ends only at LF or CR LF, so a comment runs on past a lone CR.
 - Outside quotes and comments, any space but a plain one or a tab, such as a no-break or full-width space, is a mistake.
+- Outside quotes and comments, U+00AD, U+200B, U+2060 and U+FEFF are mistakes, and the message gives the code point. One U+FEFF at the very start of the notes is ignored.
 - `--line N` shows the grid after the last step at or above line N, or just the givens if there's none.
 - Crossed-out values are listed only for cells that are empty or that clash.
 - A recap keeps labels and quoted words, drops comments, and tidies the spacing.

@@ -52,6 +52,7 @@ Take care with these:
 - A deduction with no `from` is trusted, so a citation that you forget is neither checked nor kept in the recap. Even a fact from a closed guess passes if you type it again with no `from`.
 - Words after a guess's mark are a remark, so ruling out `guess r1c1 = 1 "and r1c2 is odd"` crosses the 1 out. To guess both a mark and words, write two nested guesses.
 - A bare `answer` needs no step that only crosses out, unless a step that it needs cites that one. For a puzzle that's solved by crossing out, write `answer from` and the steps that did it.
+- Values that only look alike are different, so `r1c1 = é` doesn't clash with `r1c1 != é` if the accent is encoded in two ways. Four invisible characters are refused outside quotes and comments: U+00AD, U+200B, U+2060 and U+FEFF. Joiners and variation selectors are part of a value, since emoji and some scripts need them.
 
 ## Using it
 Values in brackets were written inside an open guess, and `!` is a cell whose marks clash.

@@ -222,6 +222,16 @@ test "an invisible character is refused, apart from one byte-order mark" with sc
   expect_slip(notes, line_number, "this line has an invisible character, U+{code}; delete it")
 }
 
+test "brackets and invisible characters pass where they do no harm" with scenarios {
+  grid = "grid\n  [ . .\n"
+  first = "[1]: r1c2 = ] \"not [3],\u{200b} from chat\""
+  rest = "b: r1c3 = Not from [1]\nanswer"
+  with_tool(() => {
+    expect run_command("recap -", input: "\u{feff}{grid}{first} // so\u{ad}ft\n{rest}\n")
+      == printed(["// Recap: 3 of 3 steps", grid, first, rest])
+  })
+}
+
 test "input that can't be read, and a wrong command line" with scenarios {
   with_tool(() => {
     write_file("binary", [u8(0xff)])

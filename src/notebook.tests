@@ -246,6 +246,14 @@ test "no invisible character goes unnoticed beside any kind of token" {
   for at in 0..=notes.size { try_invisible_characters(notes, at) }
 }
 
+test "joiners and variation selectors are allowed, and values that only look alike differ" {
+  (value, look_alike) =
+    each(("👩\u{200d}🚀", "👩🚀"), ("a\u{200c}b", "ab"), ("❤\u{fe0f}", "❤"), ("e\u{301}", "\u{e9}"))
+  expect mistakes(["a: r1c1 = {value}", "b: r1c1 != {look_alike}"]) == []
+  expect mistakes(["a: r1c1 = {value}", "b: r1c1 != {value}"])
+    == ["4: r1c1 != {value} clashes with what's already in that cell, and no guess is open"]
+}
+
 test "marks may clash only inside a guess" {
   clash = "clashes with what's already in that cell, and no guess is open"
   expect mistakes(["g: guess r1c3 = 1", "  abandon", "a: r1c3 = 3, r1c3 != 1"]) == []

@@ -25,7 +25,7 @@ pub fn Notebook.read(text: Str) -> Notebook {
   claim if succeeds { result.is_consistent(result.entries.size) }
 
   var reader = Reader {}
-  for index, line in text.trim_prefix("\u{feff}").lines() {
+  for index, line in text.lines() {  // This drops one byte-order mark.
     line_number = index + 1
     reader.read_line(line_number, line) catch e {
       message = match e {

@@ -20,11 +20,10 @@ pub fn tokenize(line: Str) -> List<Token> {
       fail SyntaxError { message: "this line has a control character" }
     }
 
-    // A no-break space looks as if it ends a word, so one word could pass for `2 from a`.
-    if token is :word(word) and word.chars.first_where(char => char.is_space()) is some(space) {
-      code = Int(space).hex(4).upper_ascii()
-      fail SyntaxError {
-        message: "this line has a special space, U+{code}; use a plain space or a tab",
+    if token is :word(word) {
+      for char in word.chars {
+        refuse_special_space(char)
+        refuse_invisible(char)
       }
     }
 
@@ -33,6 +32,27 @@ pub fn tokenize(line: Str) -> List<Token> {
   }
 }
 
+// A no-break space looks as if it ends a word, so one word could pass for `2 from a`.
+fn refuse_special_space(char: Char) {
+  if char.is_space() {
+    fail SyntaxError {
+      message: "this line has a special space, {code_point(char)}; use a plain space or a tab",
+    }
+  }
+}
+
+// These would make two words differ unseen. Joiners and variation selectors aren't among them,
+// since emoji and some scripts need those.
+fn refuse_invisible(char: Char) {
+  if char is '\u{ad}' | '\u{200b}' | '\u{2060}' | '\u{feff}' {
+    fail SyntaxError {
+      message: "this line has an invisible character, {code_point(char)}; delete it",
+    }
+  }
+}
+
+fn code_point(char: Char) -> Text { "U+{Int(char).hex(4).upper_ascii()}" }
+
 // Returns the token that the text begins with, and its size in bytes.
 fn first_token(text: Str) -> (Token, Size) {
   match text[0] {
@@ -40,7 +60,11 @@ fn first_token(text: Str) -> (Token, Size) {
     ',' => (:comma, 1)
     '=' => (:equals, 1)
     '!' if text.starts_with("!=") => (:differs, 2)
-    '!' => fail SyntaxError { message: "expected `=` after `!`" }
+    '!' => {
+      // To the host, the `=` may seem to be there.
+      if text[1..].chars.first() is some(next) { refuse_invisible(next) }
+      fail SyntaxError { message: "expected `=` after `!`" }
+    }
     '"' => {
       (words, some(_)) = text[1..].cut('"')
         else fail SyntaxError { message: "a quote isn't closed" }
