@@ -222,6 +222,11 @@ test "an invisible character is refused, apart from one byte-order mark" with sc
   expect_slip(notes, line_number, "this line has an invisible character, U+{code}; delete it")
 }
 
+test "a first step that's indented isn't swallowed by the grid" with scenarios {
+  notes = "grid\n  1 . .\n  . . .\n  answer from a\n"
+  expect_slip(notes, 4, "`answer` is a keyword, so it can't be a given; is this an indented step?")
+}
+
 test "brackets and invisible characters pass where they do no harm" with scenarios {
   grid = "grid\n  [ . .\n"
   first = "[1]: r1c2 = ] \"not [3],\u{200b} from chat\""
