@@ -135,6 +135,28 @@ test "a line that slips a level is refused" (moves: List<Move>) {
   }
 }
 
+fn is_a_step(line: Str) -> Bool {
+  _ = Statement.parse(tokenize(line)) catch _ { return false }
+  true
+}
+
+test "no step can pass for a row of the grid, whatever its width" {
+  words: List<Str> = [
+    "", "a", "a:", "guess", "contradiction", "abandon", "answer", "r1c1 = 1", "from", "not",
+  ]
+  var lines: List<Text> = [""]
+  for _ in 0..4 {
+    lines = lines.flat_map(line => words.map(word => "{line} {word}"))
+  }
+
+  for step in lines.filter(line => is_a_step(line)) {
+    for width in 1..=step.words().count() {
+      found = mistakes_in("grid\n{" .".repeat(width)}\n{step}")
+      expect found is [mistake] and mistake.starts_with("3: ")
+    }
+  }
+}
+
 test "a step that's out of place is refused" {
   expect mistakes(["abandon"]) == ["3: there's no open guess for `abandon` to end"]
   expect mistakes(["g: guess r1c1 = 1", " answer"]) == ["4: the answer can't be inside a guess"]
