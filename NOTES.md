@@ -1,10 +1,5 @@
 # Notes
 
-## Open questions
-SPEC.md gives no notation, so README.md defines one. These choices could fairly go another way.
-
-- Should a keyword be refused as a given? Today it isn't, so a first step that's indented by mistake, such as `contradiction from g`, is read as a row if it has no punctuation and the grid is that many words wide.
-
 ## Rules that must always hold
 1. I can't cite a fact from inside a guess that's closed, or a step that I haven't written yet.
 2. A contradiction rules out my innermost guess, and no other.
@@ -26,7 +21,8 @@ SPEC.md gives no notation, so README.md defines one. These choices could fairly 
 - A contradiction writes the opposite of its guess on the grid, if that guess had exactly one mark.
 - A label on `contradiction` or `abandon` is only for `--at`, and can't be cited.
 - The lines of a block have the same indentation, which is their guess's followed by more spaces or tabs. Other steps have none.
-- Labels and values are compared exactly as they're typed, and only a cell's name ignores case. They can't contain spaces, `:`, `,`, `=`, `!`, `"` or `//`, and in a step they can't be `.`, `guess`, `contradiction`, `abandon`, `answer`, `from` or `not`.
+- Labels and values are compared exactly as they're typed, and only a cell's name ignores case. They can't contain spaces, `:`, `,`, `=`, `!`, `"` or `//`, and in a step they can't be `.`.
+- The keywords `guess`, `contradiction`, `abandon`, `answer`, `from` and `not`, spelled exactly so, can't be labels, values or givens. So an indented first step can't pass for a row of the grid.
 - Notes are UTF-8, and have no control characters or text-direction marks outside comments, apart from tabs. A line ends only at LF or CR LF, so a comment runs on past a lone CR.
 - Outside quotes and comments, any space but a plain one or a tab, such as a no-break or full-width space, is a mistake.
 - Outside quotes and comments, U+00AD, U+200B, U+2060 and U+FEFF are mistakes, and the message gives the code point. One U+FEFF at the very start of the notes is ignored.

@@ -162,13 +162,13 @@ test "a bare answer needs a step if any one of its marks fills an empty cell" wi
 }
 
 test "recap keeps the givens as they're typed, and tidies the rest" with scenarios {
-  input = "grid // title\n\tB   b 07\n ★ . guess\na:R2C2=B// aside\nend:answer"
+  input = "grid // title\n\tB   b 07\n ★ . Guess\na:R2C2=B// aside\nend:answer"
   with_tool(() => {
     expect run_command("recap -", input: input) == printed([
       "// Recap: 2 of 2 steps",
       "grid",
       "  B b 07",
-      "  ★ . guess",
+      "  ★ . Guess",
       "",
       "a: r2c2 = B",
       "end: answer",

@@ -4,7 +4,7 @@ part reader, citations, replay, bare_answer
 import ./grid { Certainty, Grid }
 import ./mark { Cell, Mark }
 import ./reasoning { Reasoning, ends_only_once, is_usable, open_before }
-import ./statement { Citation, Statement, parse_value }
+import ./statement { Citation, Statement, keywords, parse_value }
 import ./tokens { SyntaxError, Token, blank, tokenize }
 
 pub data Entry { line_number: Int, indent: Text, statement: Statement }

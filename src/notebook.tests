@@ -180,6 +180,14 @@ test "the notes begin with a rectangular grid" {
   expect mistakes_in("grid\n 1, 2") == ["2: expected a row of the grid, such as `1 . . 4`"]
 }
 
+test "a keyword can't be a given, if it's spelled exactly so" {
+  word = each("guess", "contradiction", "abandon", "answer", "from", "not")
+  refusal = "`{word}` is a keyword, so it can't be a given; is this an indented step?"
+  expect mistakes_in("grid\n {word}") == ["2: {refusal}"]
+  expect mistakes([each(" 1 . {word}", " {word} 1")]) == ["3: {refusal}"]
+  expect mistakes([" {word.upper_ascii()} {word}s deduction", " grid . ."]) == []
+}
+
 test "comments, blank lines, CR LF and a byte-order mark are ignored" {
   expect mistakes_in("\u{feff}// Title\r\ngrid\r\n\t.\r\n\r\na: r1c1 = 1\r\n   // aside\r\n") == []
 }

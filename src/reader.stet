@@ -73,6 +73,11 @@ fn read_row(edit grid: Grid, tokens: [Token]) {
     words.push(word)
   }
 
+  // A step with no label has nothing but its keywords to tell it from a row.
+  if words.first_where(word => keywords.has(word)) is some(keyword) {
+    fail Problem("`{keyword}` is a keyword, so it can't be a given; is this an indented step?")
+  }
+
   givens = words.map(word => parse_value(word))
   if not grid.fits_row(givens.size) {
     cells = givens.size.with_noun("cell", "cells")

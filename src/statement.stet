@@ -16,7 +16,7 @@ pub data Statement {
   citations: List<Citation>,
 }
 
-const keywords: List<Text> = ["guess", "contradiction", "abandon", "answer", "from", "not"]
+pub const keywords: List<Text> = ["guess", "contradiction", "abandon", "answer", "from", "not"]
 
 pub fn Statement.parse(tokens: [Token]) -> Statement {
   var parser = Parser { rest: tokens }
