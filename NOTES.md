@@ -8,6 +8,7 @@
 5. The recap has every step that my answer depends on, in the order I wrote them, and no others.
 6. The grid at a step shows what I knew then: nothing from later, and nothing from inside a closed guess.
 7. A value that the grid draws in brackets was written inside an open guess, and is never a given or a settled value.
+8. `check` counts as empty just the cells that the grid at a bare `answer` shows empty, whatever a closed guess wrote in them.
 
 ## Other rules that a user would notice
 - `grid` and `recap` print nothing but the mistakes if the notes have any, even after the step that was asked for.

@@ -70,6 +70,12 @@ Values in brackets were written inside an open guess, and `!` is a cell whose ma
     Crossed out:
       r1c3 != [3]
 
+A bare `answer` may leave cells empty, since some puzzles end that way. `check` counts those that the grid shows as `.`, in case you missed one.
+
+    $ sed 's/^answer.*/answer/' examples/sudoku.txt | whatif check -
+    OK: 13 steps, 2 guesses ruled out, 1 abandoned.
+    The answer is on line 20. It leaves 10 cells empty.
+
 Each bad citation is explained.
 
     $ sed 's/from a, not g/from d, not t, not h/' examples/sudoku.txt | whatif check -

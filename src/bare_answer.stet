@@ -1,4 +1,5 @@
-// Finds what a bare `answer` rests on: the first known step to fill each cell.
+// Finds what a bare `answer` rests on, which is the first known step to fill each cell, and counts
+// the cells that it leaves empty.
 part of notebook
 
 pub spec fn Notebook.fills(self, step: Int, cell: Cell) -> Bool {
@@ -46,6 +47,24 @@ fn Notebook.fills_empty_cell(self, step: Size, grid: Grid) -> Bool {
   claim result == any cell: Cell { @fills(step, cell) and not grid.is_filled(cell) }
 
   @marks_of(step).any(mark => mark.relation == :equals and grid.is_empty_at(mark.cell))
+}
+
+pub fn Notebook.count_empty_cells(self, answer: Size) -> Int {
+  claim result == range_list(0, @givens.height()).sum(row => {
+    range_list(0, @givens.width()).count(column => {
+      not @is_filled_before(answer, Cell { row: row + 1, column: column + 1 }, answer)
+    })
+  })
+
+  grid = @grid_after(answer)
+  var count = 0
+  for row in 0..@givens.height() {
+    for column in 0..@givens.width() {
+      if grid.is_empty_at(Cell { row: row + 1, column: column + 1 }) { count += 1 }
+    }
+  }
+
+  count
 }
 
 // Adding steps doesn't change what an answer above them rests on.

@@ -31,6 +31,23 @@ test "check sums up sound notes, finished or not" with scenarios {
   })
 }
 
+test "check says how many cells a bare answer leaves empty" with scenarios {
+  abandoned = "grid\n  1 .\n  . .\na: r1c2 = 2, r2c2 != 2\ng: guess r2c1 = 2\n  abandon\nanswer\n"
+  ruled_out = "grid\n  1 . .\ng: guess r1c2 != 2\n  b: r1c3 = 2 from g\n  contradiction from b\n"
+  with_tool(() => {
+    expect run_command("check -", input: abandoned) == printed([
+      "OK: 4 steps, 0 guesses ruled out, 1 abandoned.",
+      "The answer is on line 7. It leaves 2 cells empty.",
+    ])
+    expect run_command("check -", input: "{ruled_out}end: answer\n") == printed([
+      "OK: 4 steps, 1 guess ruled out, 0 abandoned.",
+      "The answer is on line 6. It leaves 1 cell empty.",
+    ])
+    expect run_command("check -", input: "grid\n  1 . .\na: r1c2 != 1\nanswer from a\n")
+      == printed(["OK: 2 steps, 0 guesses ruled out, 0 abandoned.", "The answer is on line 4."])
+  })
+}
+
 test "grid brackets what rests on the open guesses" with scenarios {
   with_tool(() => {
     expect run_command("grid sudoku {each("--at h", "--line 16")}") == printed([

@@ -10,11 +10,22 @@ pub fn summarize(notebook: Notebook) -> Text {
 }
 
 fn progress(notebook: Notebook) -> Text {
-  if notebook.answer() is some(answer) {
-    return "The answer is on line {notebook.entries[answer].line_number}."
-  }
+  if notebook.answer() is some(answer) { return describe_answer(notebook, answer) }
 
   open = notebook.open_guesses()
   if open.is_empty() { return "No answer yet." }
   "No answer yet. Still open: {open.map(guess => notebook.guess_label(guess)).join(", ")}."
+}
+
+// Some puzzles end with empty cells, so leaving them isn't a mistake.
+fn describe_answer(notebook: Notebook, answer: Size) -> Text {
+  entry = notebook.entries[answer]
+  place = "The answer is on line {entry.line_number}."
+  if not entry.statement.is_whole_grid_answer() { return place }
+  empty = notebook.count_empty_cells(answer)
+  if empty == 0 {
+    place
+  } else {
+    "{place} It leaves {empty.with_noun("cell", "cells")} empty."
+  }
 }

@@ -46,6 +46,11 @@ try_commands long 299,999 100,001
 try_commands deep 4,001 4,001
 try_commands wide 90,001 90,001
 
+# The same grid, with only its first row filled.
+{ head -n 601 wide; echo answer; } > unfilled
+whatif check unfilled > out
+grep -q ' It leaves 89,700 cells empty\.$' out
+
 # 100,000 citations from inside 4,000 open guesses.
 awk 'BEGIN {
   print "grid\n . ."
