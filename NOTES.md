@@ -28,5 +28,5 @@
 - Outside quotes and comments, any space but a plain one or a tab, such as a no-break or full-width space, is a mistake.
 - Outside quotes and comments, U+00AD, U+200B, U+2060 and U+FEFF are mistakes, and the message gives the code point. One U+FEFF at the very start of the notes is ignored.
 - `--line N` shows the grid after the last step at or above line N, or just the givens if there's none.
-- Crossed-out values are listed only for cells that are empty or that clash.
+- Crossed-out values are listed only for cells that are empty or that clash. In such a list each tentative value has its own brackets, so `[1, 3]` is the two settled values `[1` and `3]`.
 - A recap keeps labels and quoted words, drops comments, and tidies the spacing.

@@ -114,13 +114,15 @@ These are proved of the steps, once each line has been parsed:
 - If each step is right, given what it cites and the guesses around it, then the answer is true, however wrong the guesses were.
 - The steps chosen for the recap are the answer and all that it depends on, in order, and no others. Each label that they cite is on an earlier one of them. For a bare `answer`, they fill every cell that the notes end up filling.
 - The grid at a step has just the givens and the marks that were known then: nothing from later, and nothing from inside a closed guess. A mark that isn't a given is settled just if it was established outside every guess.
+- The cells counted as empty at a bare `answer` are just those that have no given and weren't filled outside every guess, whatever a closed guess wrote in them.
+- The text that's drawn for one value is in brackets just if that value isn't settled. Laying those texts out is only tested.
 
-The proofs start after the parser and stop before the printing. They don't rule out a crash, since indexes and sizes are checked at run time. These are only tested:
+Otherwise the proofs start after the parser and stop before the printing. They don't rule out a crash, since indexes and sizes are checked at run time. These are only tested:
 - turning text into settled givens and steps, with no line skipped, and checking that the indentation matches the guesses
-- refusing a cell that's off the grid
+- refusing a cell that's off the grid, a value in brackets, an invisible character, or a keyword as a given
 - accepting a whole file that has no mistakes, and which mistakes are reported for one that has
-- choosing the step for `--at` and `--line`, the exit codes, and all that's printed, including that the recap prints just the chosen steps
+- choosing the step for `--at` and `--line`, the exit codes, and all that's printed, including that the recap prints just the chosen steps and when `check` mentions empty cells
 
-The checker, the printed grid and the recap are compared with a plain model, src/host.tests, on generated notes. Those have up to six citations and four marks in a step, labels and values that differ only by case, clashes, and both kinds of answer. Each command is also run on notes of 300,000 steps and on guesses nested 2,000 deep, and `grid` on 100,000 citations inside 4,000 open guesses, each within a time limit.
+The checker, its count of empty cells, the printed grid and the recap are compared with a plain model, src/host.tests, on generated notes. Those have up to six citations and four marks in a step, labels and values that differ only by case, clashes, and both kinds of answer. Each command is also run on notes of 300,000 steps and on guesses nested 2,000 deep, and `grid` on 100,000 citations inside 4,000 open guesses, each within a time limit.
 
 To read the code, start with the rules in src/reasoning.stet, and then src/reader.stet, which applies them to the text.
