@@ -4,18 +4,19 @@
 1. I can't cite a fact from inside a guess that's closed, or a step that I haven't written yet.
 2. A contradiction rules out my innermost guess, and no other.
 3. A guess that I abandon proves nothing.
-4. If each of my steps is right by itself, my answer is right, however wrong my guesses were.
-5. The recap has every step that my answer depends on, in the order I wrote them, and no others.
+4. If each of my steps is right by itself, an answer or a recap's conclusion is true whenever the guesses named after "assuming" are, however wrong my other guesses were.
+5. Every recap is valid notes, with every step that its conclusion depends on, in the order I wrote them, and no others.
 6. The grid at a step shows what I knew then: nothing from later, and nothing from inside a closed guess.
 7. A value that the grid draws in brackets was written inside an open guess, and is never a given or a settled value.
 8. `check` counts as empty just the cells that the grid at a bare `answer` shows empty, whatever a closed guess wrote in them.
+9. The grid at an answer has no clash, even inside a guess.
 
 ## Other rules that a user would notice
 - `grid` and `recap` print nothing but the mistakes if the notes have any, even after the step that was asked for.
-- Every bad citation is reported, and so is the first clash outside a guess. Any other mistake stops the reading at its line, and clashes aren't looked for then.
-- Marks that clash outside every guess, with each other or with a given, are a mistake. Inside a guess they're allowed.
+- Every bad citation is reported, and so is one clash: the first outside every guess, or else the first in reading order on the grid at the answer. Any other mistake stops the reading at its line, and clashes aren't looked for then.
+- Marks that clash outside every guess, with each other or with a given, are a mistake. Inside a guess they're allowed, unless they're still on the grid at the answer, whether or not it cites them.
 - Leaving a block without `contradiction` or `abandon` is a mistake, since a slip of indentation would otherwise turn a hypothesis into a fact.
-- An answer inside a guess is a mistake, even if that guess fills the whole grid.
+- An answer is a line of the innermost open block, if there is one. It closes nothing, and assumes every open guess, cited or not.
 - A bare `answer` needs the first step that filled a cell, with any guess behind it, even if the recap keeps a later step that fills the same cell.
 - A contradiction needs `from`, and so does an answer with marks or words. `guess` and `abandon` take none, and neither ending takes marks.
 - A contradiction needn't cite its own guess. It still rules out that one alone.
@@ -27,6 +28,9 @@
 - Notes are UTF-8, and have no control characters or text-direction marks outside comments, apart from tabs. A line ends only at LF or CR LF, so a comment runs on past a lone CR.
 - Outside quotes and comments, any space but a plain one or a tab, such as a no-break or full-width space, is a mistake.
 - Outside quotes and comments, U+00AD, U+200B, U+2060 and U+FEFF are mistakes, and the message gives the code point. One U+FEFF at the very start of the notes is ignored.
-- `--line N` shows the grid after the last step at or above line N, or just the givens if there's none.
+- `--line N` shows the grid after the last step at or above line N, or just the givens if there's none. `recap --line N` recaps that step, and exits with 2 if there's none or it's an `abandon`.
+- A recap of the answer that's asked for by `--at` or `--line` is headed as a step's is.
+- A recap of a cell has no step for a given, even if a step repeats it or clashes with it. It assumes just the guesses that are open after its last step, which may be fewer than `grid` lists.
+- Mistakes in the notes are reported before a label or a cell's name is looked up, so they exit with 1 even if that's wrong too.
 - Crossed-out values are listed only for cells that are empty or that clash. In such a list each tentative value has its own brackets, so `[1, 3]` is the two settled values `[1` and `3]`.
 - A recap keeps labels and quoted words, drops comments, and tidies the spacing.
