@@ -41,6 +41,16 @@ pub fn Sheet.is_settled(self, mark: Pencil) -> Bool {
   givens.has(mark) or @facts.any(fact => fact.is_settled and fact.marks.has(mark))
 }
 
+pub fn Sheet.clashing_cells(self) -> List<Text> {
+  marks = @marks()
+  marks.filter(mark => marks.any(other => mark.clashes_with(other))).map(mark => mark.cell())
+}
+
+pub fn Sheet.assuming(self) -> Text {
+  if @guesses.is_empty() { return "" }
+  ", assuming {@guesses.map(guess => "{guess.name}").join(", ")}"
+}
+
 pub data Host {
   top: Sheet = Sheet {},
   below: List<Sheet> = [],
@@ -58,10 +68,17 @@ pub fn Host.write(edit self, line: Str) { @lines.push("{"  ".repeat(@below.size)
 // Each label differs from one of its neighbors only by case.
 pub fn label_of(step: Int) -> Text { "{if step % 2 == 0 { "s" } else { "S" }}{step / 2}" }
 
+// Even a step that cites nothing needs itself, and the guesses around it.
+fn Host.least_support(self) -> Set<Int> {
+  var support = Set.of([Int(@lines.size)])
+  for guess in @top.guesses { support.add_all(guess.support) }
+  support
+}
+
 // Returns the `from` as it's typed, and the support of the step that has it.
 pub fn Host.cite(self, picks: [u8]) -> (Text, Set<Int>) {
   newest_first = @top.facts.reversed()
-  var names = List<Text>(), support = Set.of([Int(@lines.size)])
+  var names = List<Text>(), support = @least_support()
   for pick in picks {
     fact = newest_first[pick % newest_first.size]
     names.push(fact.name)
@@ -153,13 +170,21 @@ pub fn host_ready_to_answer(moves: [Move], picks: Picks) -> Host {
   host
 }
 
+// A lucky host closes guesses only until the grid has no clash. Any other closes them all.
+pub fn host_at_finish(moves: [Move], picks: Picks, is_lucky: Bool) -> Host {
+  if not is_lucky { return host_ready_to_answer(moves, picks) }
+  var host = host_after(moves)
+  while not host.top.clashing_cells().is_empty() { host.make(Move { action: :contradict, picks }) }
+  host
+}
+
 pub fn Host.notes_with_only(self, steps: Set<Int>) -> Text {
   heading + steps.keys().sorted().map(step => "{@lines[step]}").join("")
 }
 
 // Returns the support of a bare `answer` on the next line.
 pub fn Host.support_of_grid(self) -> Set<Int> {
-  var support = Set.of([Int(@lines.size)])
+  var support = @least_support()
   for filled in @top.marks().filter(mark => mark.fills and not givens.has(mark)) {
     first = @top.facts.first_where(fact => fact.marks.has(filled)) else panic("a fact made it")
     support.add_all(first.support)

@@ -4,6 +4,32 @@ import server/scenarios { CommandResult, run_command, start_command, write_file 
 const sudoku: Str = embed "../examples/sudoku.txt"
 const unfinished = "grid\n . .\ng: guess r1c1 = 1\n h: guess r1c2 = 2\n"
 
+// These notes stop inside two guesses, after one that was abandoned and one that was ruled out.
+const lucky = """
+  grid
+    1 . . . .
+  a: r1c2 != 1
+  t: guess r1c5 = 5
+    abandon
+  g: guess r1c2 = 2
+    k: guess r1c3 != 3
+      b: r1c4 = 3 from k, a
+      x: contradiction from b
+    c: r1c5 != 2 from g
+    h: guess "r1c4 is even"
+      d: r1c4 = 4 from h
+      e: r1c3 = 3, r1c5 != 4 from d
+  """
+const lucky_finish = "{lucky}\n    answer\n"
+const lucky_givens = "grid\n  1 . . . .\n"
+const steps_behind_x = """
+  a: r1c2 != 1
+  g: guess r1c2 = 2
+    k: guess r1c3 != 3
+      b: r1c4 = 3 from k, a
+      x: contradiction from b
+  """
+
 fn with_tool(scene: fn()) {
   scenarios.run(main, autostart: false, files: [("sudoku", sudoku)], scene)
 }
@@ -189,6 +215,31 @@ test "recap keeps the givens as they're typed, and tidies the rest" with scenari
       "",
       "a: r2c2 = B",
       "end: answer",
+    ])
+  })
+}
+
+test "an answer inside guesses assumes them, and leaves them open" with scenarios {
+  with_tool(() => {
+    expect run_command("check -", input: lucky_finish) == printed([
+      "OK: 12 steps, 1 guess ruled out, 1 abandoned.",
+      "The answer is on line 14, assuming g, h. It leaves 1 cell empty.",
+    ])
+    expect run_command("recap -", input: lucky_finish) == printed([
+      "// Recap: 8 of 12 steps, assuming g, h",
+      lucky_givens,
+      steps_behind_x,
+      `  h: guess "r1c4 is even"`,
+      "    d: r1c4 = 4 from h",
+      "    answer",
+    ])
+    expect run_command("grid -", input: "{lucky}\n    answer r1c5 = 5 from a") == printed([
+      "After line 14: answer r1c5 = 5 from a",
+      "Assuming g: r1c2 = 2",
+      `Assuming h: "r1c4 is even"`,
+      "",
+      "    c1  c2  c3  c4  c5",
+      "r1   1  [2] [3] [4] [5]",
     ])
   })
 }

@@ -116,6 +116,16 @@ test "indentation has to match the guesses" {
     == ["5: this line doesn't line up with the block of guess h"]
 }
 
+test "an answer in any form has to be a line of the innermost block" {
+  open: List<Str> = ["g: guess r1c1 = 1", "  h: guess r1c2 = 2"]
+  answer = each("answer", "end: answer from g", "answer r1c1 != 2 from h", `answer "so" from g`)
+  expect mistakes(open + ["    {answer}"]) == []
+  expect mistakes(open + ["{each("", " ", "  ")}{answer}"])
+    == ["5: guess h is still open: its block has to end with `contradiction` or `abandon`"]
+  expect mistakes(open + [`    a: "first"`, "   {answer}"])
+    == ["6: this line doesn't line up with the block of guess h"]
+}
+
 // A slip of indentation must never make a hypothesis look like a fact, or a fact like a hypothesis.
 test "a line that slips a level is refused" (moves: List<Move>) {
   set_time_limit(120s)
@@ -159,7 +169,8 @@ test "no step can pass for a row of the grid, whatever its width" {
 
 test "a step that's out of place is refused" {
   expect mistakes(["abandon"]) == ["3: there's no open guess for `abandon` to end"]
-  expect mistakes(["g: guess r1c1 = 1", " answer"]) == ["4: the answer can't be inside a guess"]
+  expect mistakes(["g: guess r1c1 = 1", " answer", each(" abandon", " contradiction from g")])
+    == ["5: no step can follow the answer"]
   expect mistakes(["answer", each("answer", "a: r1c1 = 1", "g: guess r1c1 = 1")])
     == ["4: no step can follow the answer"]
   expect mistakes(["a: r1c1 = 1", "a: r1c2 = 2"]) == ["4: the label a is already used on line 3"]

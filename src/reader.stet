@@ -172,11 +172,8 @@ fn Notebook.add(edit self, take entry: Entry, cites: [Size]) {
 
   step = @reasoning.steps.size
   kind = entry.statement.kind
-  @reasoning.add(kind, cites) catch misplaced {
-    fail Problem(match misplaced {
-      :no_guess_to_end => "there's no open guess for `{kind.name}` to end"
-      :answer_inside_guess => "the answer can't be inside a guess"
-    })
+  @reasoning.add(kind, cites) catch reasoning.NoGuessToEnd(_) {
+    fail Problem("there's no open guess for `{kind.name}` to end")
   }
 
   if entry.statement.label is some(label) { @step_by_label[label] = step }

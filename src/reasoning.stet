@@ -21,21 +21,20 @@ pub type Reasoning { pub readonly steps: List<Step> = [] }
     every guess in @steps[at].assumptions { guess <= at and @steps[guess].kind == :guess }
   }
 
-pub type Misplaced = no_guess_to_end | answer_inside_guess
+pub data NoGuessToEnd {}
 
 pub spec fn open_before(steps: [Step], at: Int) -> [Size] {
   if 0 < at <= steps.size { steps[at - 1].assumptions } else { [] }
 }
 
-// A guess opens, an ending closes the innermost guess alone, and an answer is outside them all.
+// A guess opens, an ending closes the innermost guess alone, and an answer closes nothing.
 pub spec fn is_nested(steps: [Step], at: Int) -> Bool {
   step = steps.get(at) else return false
   open = open_before(steps, at)
   match step.kind {
-    :deduction => step.assumptions == open
+    :deduction | :answer => step.assumptions == open
     :guess => step.assumptions == open + [at]
     :contradiction | :abandon => open.size > 0 and step.assumptions == open[..open.size - 1]
-    :answer => open.size == 0 and step.assumptions.size == 0
   }
 }
 
@@ -96,9 +95,8 @@ pub fn Reasoning.add(edit self, kind: Kind, cites: [Size]) {
   proved require every cited in cites { is_usable(@steps, cited, @steps.size) }
   spec open = open_before(old @steps, (old @steps).size)
   claim fails == match kind {
-    :deduction | :guess => false
+    :deduction | :guess | :answer => false
     :contradiction | :abandon => open.size == 0
-    :answer => open.size > 0
   }
 
   claim if fails { @steps == old @steps }
@@ -111,10 +109,9 @@ pub fn Reasoning.add(edit self, kind: Kind, cites: [Size]) {
 
   var assumptions = copy @open_guesses(@steps.size)
   match kind {
-    :deduction => {}
+    :deduction | :answer => {}
     :guess => assumptions.push(@steps.size)
-    :contradiction | :abandon => _ = assumptions.pop() else fail Misplaced.no_guess_to_end
-    :answer => if not assumptions.is_empty() { fail Misplaced.answer_inside_guess }
+    :contradiction | :abandon => _ = assumptions.pop() else fail NoGuessToEnd {}
   }
 
   @steps.push(Step { kind, cites, assumptions })

@@ -24,9 +24,13 @@ test "an inner contradiction holds only while the outer guess is open" {
   expect known_after([:guess, :guess, :contradiction, :contradiction]) == [3]
 }
 
-test "an ending needs a guess, and an answer can't be in one" {
-  expect reasoning_of([each(Kind.contradiction, Kind.abandon)]) fails :no_guess_to_end
-  expect reasoning_of([:guess, :answer]) fails :answer_inside_guess
+test "an ending needs a guess" {
+  expect reasoning_of([each(Kind.contradiction, Kind.abandon)]) fails NoGuessToEnd {}
+}
+
+test "an answer closes no guess, and needs each open one without citing it" {
+  expect known_after([:guess, :guess, :answer]) == [0, 1, 2]
+  expect reasoning_of([:guess, :deduction, :guess, :answer]).needed_for(3) == [0, 2, 3]
 }
 
 test "a conclusion needs its citations and their guesses, and not the detours" {

@@ -3,13 +3,15 @@ import ./grid { Grid }
 import ./mark { Cell }
 import ./notebook { Notebook, has_label }
 import ./reasoning { depends_on, is_usable, open_before }
+import ./summary { assuming }
 
 const indent = "  "
 
 pub fn recap(notebook: Notebook, answer: Size) -> Text {
   needed = notebook.reasoning.needed_for(answer)
   total = notebook.entries.size.with_noun("step", "steps")
-  var text = "// Recap: {needed.size.with_commas()} of {total}\n{grid_block(notebook.givens)}\n"
+  heading = "// Recap: {needed.size.with_commas()} of {total}{assuming(notebook, answer)}"
+  var text = "{heading}\n{grid_block(notebook.givens)}\n"
   for step in needed {
     depth = notebook.reasoning.open_guesses(step).size
     text += "{indent.repeat(depth)}{notebook.entries[step].statement}\n"

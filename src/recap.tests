@@ -1,7 +1,7 @@
 // Compares the checker, the grid and the recap with the model in host.tests, on generated notes.
 import ./grid { Certainty }
 import ./host as model {
-  Move, Pencil, Picks, at_least_one, host_after, host_ready_to_answer, label_of,
+  Move, Pencil, Picks, at_least_one, host_after, host_at_finish, host_ready_to_answer, label_of,
 }
 
 fn marks_on(grid: Grid) -> Set<Text> {
@@ -65,7 +65,7 @@ fn recap_of(notes: Str) -> Text {
 }
 
 test "the recap is the answer's support, and is its own recap" (moves: List<Move>, picks: Picks) {
-  var host = host_ready_to_answer(moves, picks)
+  var host = host_at_finish(moves, picks, is_lucky: each(true, false))
   (cited, support) = host.cite(at_least_one(picks))
   host.write("answer{cited}")
 
@@ -84,7 +84,7 @@ test "a bare answer's recap is the grid's support, and ends on the same values" 
   moves: List<Move>,
   picks: Picks,
 ) {
-  var host = host_ready_to_answer(moves, picks)
+  var host = host_at_finish(moves, picks, is_lucky: each(true, false))
   support = host.support_of_grid()
   host.write("answer")
 

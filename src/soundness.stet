@@ -23,10 +23,12 @@ pub spec fn are_all_true(facts: [Size], truth: [Bool]) -> Bool {
   every fact in facts { is_true(fact, truth) }
 }
 
-// If each step is right by itself, then the answer is true, however wrong the guesses were.
+// If each step is right by itself, then the answer is true whenever the guesses that are open at it
+// are, however wrong the others were.
 pub proof fn answer_is_true(reasoning: Reasoning, truth: [Bool], answer: Size) {
   require answer < reasoning.steps.size and reasoning.steps[answer].kind == :answer
   require every at in 0..reasoning.steps.size { is_right_by_itself(reasoning.steps, truth, at) }
+  require are_all_true(reasoning.steps[answer].assumptions, truth)
   claim is_true(answer, truth)
 
   true_under_assumptions(reasoning, truth, answer)

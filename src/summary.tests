@@ -1,6 +1,6 @@
 // Compares what `check` says of an answer with the model in host.tests, and with the drawn grid.
 import ./drawing { draw }
-import ./host as model { Move, Picks, at_least_one, host_ready_to_answer }
+import ./host as model { Move, Picks, at_least_one, host_at_finish }
 
 fn second_line(notes: Str) -> Text { summarize(Notebook.read(notes)).lines()[1] }
 
@@ -8,7 +8,7 @@ test "a bare answer leaves empty just the cells that the grid shows empty" (
   moves: List<Move>,
   picks: Picks,
 ) {
-  var host = host_ready_to_answer(moves, picks)
+  var host = host_at_finish(moves, picks, is_lucky: each(true, false))
   filled = Set.of(host.top.marks().filter(mark => mark.fills).map(mark => mark.cell()))
   empty = 6 - filled.size
   host.write("answer")
@@ -20,14 +20,16 @@ test "a bare answer leaves empty just the cells that the grid shows empty" (
   }
 
   notes = host.notes()
-  expect second_line(notes) == "The answer is on line {notes.lines().size}.{remark}"
+  expect second_line(notes)
+    == "The answer is on line {notes.lines().size}{host.top.assuming()}.{remark}"
   expect draw(Notebook.read(notes), host.lines.size).count(".") == empty
 }
 
 test "an answer that has `from` says nothing of empty cells" (moves: List<Move>, picks: Picks) {
-  var host = host_ready_to_answer(moves, picks)
+  var host = host_at_finish(moves, picks, is_lucky: each(true, false))
   host.write("answer{host.cite(at_least_one(picks)).0}")
-  expect second_line(host.notes()) == "The answer is on line {host.notes().lines().size}."
+  expect second_line(host.notes())
+    == "The answer is on line {host.notes().lines().size}{host.top.assuming()}."
 }
 
 test "a full grid gets no remark, and a large count gets commas" {
