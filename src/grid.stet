@@ -78,6 +78,33 @@ pub fn Grid.has_clash_at(self, cell: Cell) -> Bool {
   @square(cell).has_clash()
 }
 
+pub spec fn Grid.shows_clash_at(self, cell: Cell) -> Bool {
+  any mark: Mark {
+    any other: Mark {
+      mark.cell == cell and @shows(mark) and @shows(other) and mark.clashes_with(other)
+    }
+  }
+}
+
+// Finds the first cell in reading order whose marks clash.
+pub fn Grid.first_clash(self) -> Cell? {
+  claim if result is some(first) { @shows_clash_at(first) }
+  claim every cell: Cell {
+    if @shows_clash_at(cell) {
+      result is some(first) and (first.row, first.column) <= (cell.row, cell.column)
+    }
+  }
+
+  for row, squares in @rows {
+    for column in 0..squares.size {
+      cell = Cell { row: row + 1, column: column + 1 }
+      if @has_clash_at(cell) { return cell }
+    }
+  }
+
+  none
+}
+
 // Repeating a settled mark inside a guess leaves it settled.
 pub fn Grid.write(edit self, mark: Mark, certainty: Certainty) {
   claim every other: Mark {

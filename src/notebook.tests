@@ -317,6 +317,46 @@ test "only the first clash is reported, in its place among the bad citations" {
   ]
 }
 
+fn broken_at(cell: Str) -> Text {
+  "the marks in {cell} clash, so the grid at this answer is no solution"
+}
+
+test "an answer inside a guess is refused for its grid's first clash" (
+  moves: List<Move>,
+  marks: model.Marks,
+) {
+  var host = host_after(moves + [Move { action: :guess, picks: [] }])
+  var marked = copy host
+  marked.make(Move { action: :deduce, marks, picks: [] })
+  host.write(if marks.is_empty() { "answer" } else { "answer {model.content(marks)} from s0" })
+
+  found = mistakes_in(host.notes())
+  if marked.top.clashing_cells().min() is some(cell) {
+    expect found == ["{host.notes().lines().size}: {broken_at(cell)}"]
+  } else {
+    expect found == []
+  }
+}
+
+test "reading order goes by a cell's numbers, and not by its name or by when it was marked" {
+  guess = "g: guess r2c1 = 2, r1c10 = 2, r1c9 != 1"
+  expect mistakes_in("grid\n{"{" 1".repeat(10)}\n".repeat(2)}{guess}\n answer")
+    == ["5: {broken_at("r1c9")}"]
+}
+
+test "a clash at the answer follows bad citations, and gives way to a settled clash" {
+  expect mistakes(["g: guess r1c3 = 1", " answer from z"])
+    == ["4: can't cite `z`: no earlier step has that label", "4: {broken_at("r1c3")}"]
+  expect mistakes(["a: r1c3 = 1", "g: guess r1c1 = 1, r1c1 = 2", " answer"])
+    == ["3: r1c3 = 1 clashes with what's already in that cell, and no guess is open"]
+}
+
+test "a clash inside a closed guess doesn't spoil the answer, but one that its ending makes does" {
+  expect mistakes(["g: guess r1c1 = 1", " h: guess r1c1 = 2", "  abandon", " answer"]) == []
+  expect mistakes(["g: guess r1c1 = 1", " h: guess r1c1 = 1", "  contradiction from h", " answer"])
+    == ["6: {broken_at("r1c1")}"]
+}
+
 test "a mistake that stops the reading keeps the bad citations above it, and nothing else" {
   expect mistakes(["a: r1c3 = 1 from z", "abandon", "b: r1c1 = 1 from y"]) == [
     "3: can't cite `z`: no earlier step has that label",

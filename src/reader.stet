@@ -23,6 +23,7 @@ type Reader {
 pub fn Notebook.read(text: Str) -> Notebook {
   claim if succeeds { result.cites_as_typed() }
   claim if succeeds { result.is_consistent(result.entries.size) }
+  claim if succeeds { not result.has_broken_finish() }
 
   var reader = Reader {}
   for index, line in text.lines() {  // This drops one byte-order mark.
@@ -41,7 +42,7 @@ pub fn Notebook.read(text: Str) -> Notebook {
     reader.mistakes.push(Mistake { line_number: 1, message: missing_grid })
   }
 
-  if reader.notebook.first_settled_clash() is some(clash) {
+  if (reader.notebook.first_settled_clash() else reader.notebook.clash_at_answer()) is some(clash) {
     reader.mistakes.push(clash)
     reader.mistakes.sort_by(mistake => mistake.line_number)
   }

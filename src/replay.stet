@@ -13,14 +13,17 @@ pub spec fn Notebook.states(self, step: Int, mark: Mark) -> Bool {
     and guessed.relation != mark.relation
 }
 
+// The mark is a given, or is stated by a fact that's known once the first `count` steps are made.
+pub spec fn Notebook.knows(self, mark: Mark, count: Int) -> Bool {
+  @givens.shows(mark) or any fact in 0..count {
+    is_usable(@reasoning.steps, fact, count) and @states(fact, mark)
+  }
+}
+
 // Returns the grid as the host knew it once the first `count` steps were made.
 pub fn Notebook.grid_after(self, count: Size) -> Grid {
   spec steps = @reasoning.steps
-  claim every mark: Mark {
-    result.shows(mark)
-      == (@givens.shows(mark)
-        or any fact in 0..count { is_usable(steps, fact, count) and @states(fact, mark) })
-  }
+  claim every mark: Mark { result.shows(mark) == @knows(mark, count) }
 
   // A mark passes for settled just if it rests on no guess.
   claim every mark: Mark {
@@ -124,4 +127,27 @@ fn Notebook.first_settled_clash(self) -> Mistake? {
   }
 
   none
+}
+
+// The answer is inside a guess, and two marks that are known there clash, counting its own.
+pub spec fn Notebook.has_broken_finish(self) -> Bool {
+  @reasoning.steps.last() is some(last)
+    and last.kind == :answer
+    and last.assumptions.size > 0
+    and any mark: Mark {
+      any other: Mark {
+        @knows(mark, @entries.size) and @knows(other, @entries.size) and mark.clashes_with(other)
+      }
+    }
+}
+
+// A broken grid is no solution. Outside every guess, first_settled_clash sees to that.
+fn Notebook.clash_at_answer(self) -> Mistake? {
+  claim (result is not none) == @has_broken_finish()
+
+  answer = try @answer()
+  if @certainty_of(answer) == :settled { return none }
+  cell = try @grid_after(answer + 1).first_clash()
+  message = "the marks in {cell} clash, so the grid at this answer is no solution"
+  Mistake { line_number: @entries[answer].line_number, message }
 }
