@@ -5,7 +5,7 @@ import printf
 import system
 import ./drawing { draw }
 import ./notebook { Mistake, Notebook }
-import ./recap { recap }
+import ./recap { recap_answer, recap_step }
 import ./summary { summarize }
 
 const exit_bad_notes: u8 = 1
@@ -14,9 +14,9 @@ const exit_output_lost: u8 = 3
 
 // Checks a puzzle solver's what-if notes. FILE may be - for standard input.
 type Command =
-  | check(file: cli.FileOrDash)                // check that no deduction escapes its guess
-  | grid(file: cli.FileOrDash, StoppingPoint)  // show the grid after a step, by default the last
-  | recap(file: cli.FileOrDash)                // print only the steps that the answer needed
+  | check(file: cli.FileOrDash)                 // check that no deduction escapes its guess
+  | grid(file: cli.FileOrDash, StoppingPoint)   // show the grid after a step, by default the last
+  | recap(file: cli.FileOrDash, StoppingPoint)  // print only what the answer or a step needed
 
 data StoppingPoint {
   at: Text?,          // stop after the step with this label
@@ -41,9 +41,30 @@ fn StoppingPoint.step_count(self, notebook: Notebook) -> Size {
   notebook.entries.count(entry => entry.line_number <= line)
 }
 
+// Returns the step that --at or --line chooses, so long as it proves something.
+fn StoppingPoint.conclusion(self, notebook: Notebook) -> Size {
+  step = Size.of(@step_count(notebook) - 1)
+    else fail NotInNotes { message: "there's no step at or above that line" }
+  entry = notebook.entries[step]
+  if entry.statement.kind == :abandon {
+    fail NotInNotes { message: "the `abandon` on line {entry.line_number} proves nothing" }
+  }
+
+  step
+}
+
+fn chosen_recap(notebook: Notebook, stop: StoppingPoint) -> Text {
+  if stop.at is not none or stop.line is not none {
+    return recap_step(notebook, stop.conclusion(notebook))
+  }
+
+  answer = notebook.answer() else fail NotInNotes { message: "there's no `answer` to recap yet" }
+  recap_answer(notebook, answer)
+}
+
 fn Command.path(self) -> Path? {
   match self {
-    :check(file) | :grid(file, _) | :recap(file) => file.path()
+    :check(file) | :grid(file, _) | :recap(file, _) => file.path()
   }
 }
 
@@ -51,11 +72,7 @@ fn Command.output(self, notebook: Notebook) -> Text {
   match self {
     :check(_) => summarize(notebook)
     :grid(_, stop) => draw(notebook, stop.step_count(notebook))
-    :recap(_) => {
-      answer = notebook.answer()
-        else fail NotInNotes { message: "there's no `answer` to recap yet" }
-      recap(notebook, answer)
-    }
+    :recap(_, stop) => chosen_recap(notebook, stop)
   }
 }
 

@@ -253,6 +253,41 @@ test "an answer on a broken grid is a mistake" with scenarios {
   })
 }
 
+test "recap explains a step, chosen as for grid, with no answer needed" with scenarios {
+  with_tool(() => {
+    expect run_command("recap - {each("--at x", "--line 9")}", input: lucky)
+      == printed(["// Recap of line 9: 5 of 11 steps, assuming g", lucky_givens, steps_behind_x])
+  })
+}
+
+test "a step's recap is headed by its own line, and the guesses that it leaves open"
+    with scenarios {
+  (option, heading) = each(
+    ("--at a", "line 3: 1 of 12 steps"),
+    ("--at t", "line 4: 1 of 12 steps, assuming t"),
+    ("--at b", "line 8: 4 of 12 steps, assuming g, k"),
+    ("--line 9223372036854775807", "line 14: 8 of 12 steps, assuming g, h"),
+  )
+  with_tool(() => {
+    recapped = run_command("recap - {option}", input: lucky_finish)
+    expect recapped.stdout.starts_with("// Recap of {heading}\n")
+  })
+}
+
+test "recap refuses an abandon, and a step that isn't there" with scenarios {
+  with_tool(() => {
+    expect run_command("recap - --line 5", input: lucky)
+      == refused(2, ["whatif: the `abandon` on line 5 proves nothing"])
+    expect run_command("recap - --at x", input: "{unfinished}  x: abandon")
+      == refused(2, ["whatif: the `abandon` on line 5 proves nothing"])
+    expect run_command("recap sudoku --line 7")
+      == refused(2, ["whatif: there's no step at or above that line"])
+    expect run_command("recap sudoku --at z") == refused(2, ["whatif: no step is labeled `z`"])
+    expect run_command("recap sudoku --line 0").exit_code == 2
+    expect run_command("recap sudoku --at a --line 8").stderr.contains("not both")
+  })
+}
+
 test "recap needs an answer" with scenarios {
   with_tool(() => {
     expect run_command("recap -", input: unfinished)
@@ -263,7 +298,7 @@ test "recap needs an answer" with scenarios {
 test "notes with mistakes get only a list of them" with scenarios {
   with_tool(() => {
     write_file("bad", sudoku.replace("from a, not g", "from d, not t"))
-    expect run_command("{each("check", "grid", "recap")} bad") == refused(1, [
+    expect run_command("{each("check", "grid", "recap", "recap --at a")} bad") == refused(1, [
       "bad:19: can't cite `d`: it holds only inside guess g, which closed on line 18",
       "bad:19: can't cite `not t`: that guess was abandoned on line 12, which proves nothing",
     ])
@@ -345,5 +380,5 @@ test "damaged notes are read or rejected, without a panic" (position: u16, new_b
   for count in 0..=notebook.entries.size { expect draw(notebook, count).contains("\nr1") }
 
   answer = notebook.answer() else return
-  expect Notebook.read(recap(notebook, answer)).givens == notebook.givens
+  expect Notebook.read(recap_answer(notebook, answer)).givens == notebook.givens
 }

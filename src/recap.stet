@@ -7,10 +7,19 @@ import ./summary { assuming }
 
 const indent = "  "
 
-pub fn recap(notebook: Notebook, answer: Size) -> Text {
-  needed = notebook.reasoning.needed_for(answer)
+pub fn recap_answer(notebook: Notebook, answer: Size) -> Text { recap(notebook, "Recap", answer) }
+
+pub fn recap_step(notebook: Notebook, step: Size) -> Text {
+  // An `abandon` has no fact to explain.
+  proved require is_usable(notebook.reasoning.steps, step, step + 1)
+
+  recap(notebook, "Recap of line {notebook.entries[step].line_number}", step)
+}
+
+fn recap(notebook: Notebook, title: Str, conclusion: Size) -> Text {
+  needed = notebook.reasoning.needed_for(conclusion)
   total = notebook.entries.size.with_noun("step", "steps")
-  heading = "// Recap: {needed.size.with_commas()} of {total}{assuming(notebook, answer)}"
+  heading = "// {title}: {needed.size.with_commas()} of {total}{assuming(notebook, conclusion)}"
   var text = "{heading}\n{grid_block(notebook.givens)}\n"
   for step in needed {
     depth = notebook.reasoning.open_guesses(step).size

@@ -1,7 +1,8 @@
 // Compares the checker, the grid and the recap with the model in host.tests, on generated notes.
 import ./grid { Certainty }
 import ./host as model {
-  Move, Pencil, Picks, at_least_one, host_after, host_at_finish, host_ready_to_answer, label_of,
+  Host, Move, Pencil, Picks, at_least_one, host_after, host_at_finish, host_ready_to_answer,
+  label_of,
 }
 
 fn marks_on(grid: Grid) -> Set<Text> {
@@ -60,7 +61,7 @@ test "a mark is refused just if it clashes outside every guess" (moves: List<Mov
 // Returns the recap without its first line, which counts the steps.
 fn recap_of(notes: Str) -> Text {
   notebook = Notebook.read(notes)
-  text = recap(notebook, notebook.answer() else panic("no answer"))
+  text = recap_answer(notebook, notebook.answer() else panic("no answer"))
   text.cut('\n').1 else panic("no heading")
 }
 
@@ -92,4 +93,26 @@ test "a bare answer's recap is the grid's support, and ends on the same values" 
   expect recap_of(host.notes()) == expected
   expect recap_of(expected) == expected
   expect final_values(expected) == final_values(host.notes())
+}
+
+// The recap has just these steps, and reads as notes that end inside the guesses that it names.
+fn expect_recap(text: Str, host: Host, title: Str, support: Set<Int>) {
+  total = host.lines.size.with_noun("step", "steps")
+  clause = support.keys().max().map(last => host.top_after_each_line[last].assuming()) else ""
+  expect text == "// {title}: {support.size} of {total}{clause}\n{host.notes_with_only(support)}"
+
+  reread = Notebook.read(text)
+  if not support.is_empty() { expect assuming(reread, support.size - 1) == clause }
+}
+
+test "a step's recap is its support, even if its guess closes later" (moves: List<Move>) {
+  host = host_after(moves)
+  notebook = Notebook.read(host.notes())
+  first_line = host.notes().lines().size - host.lines.size + 1
+  for step, top in host.top_after_each_line {
+    if host.lines[step].contains("abandon") { continue }
+    fact = top.facts.last() else panic("the step made a fact")
+    title = "Recap of line {first_line + step}"
+    expect_recap(recap_step(notebook, step), host, title, fact.support)
+  }
 }
