@@ -54,6 +54,16 @@ pub spec fn Grid.certainty_of(self, mark: Mark) -> Certainty? {
 
 pub spec fn Grid.shows(self, mark: Mark) -> Bool { @certainty_of(mark) is not none }
 
+pub fn Grid.lacks(self, mark: Mark) -> Bool {
+  claim result == not @shows(mark)
+
+  square = @square(mark.cell)
+  match mark.relation {
+    :equals => not square.values.has(mark.value)
+    :differs => not square.crossed_out.has(mark.value)
+  }
+}
+
 pub spec fn Grid.is_filled(self, cell: Cell) -> Bool {
   any mark: Mark { mark.fills(cell) and @shows(mark) }
 }

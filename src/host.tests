@@ -46,6 +46,27 @@ pub fn Sheet.clashing_cells(self) -> List<Text> {
   marks.filter(mark => marks.any(other => mark.clashes_with(other))).map(mark => mark.cell())
 }
 
+// A filled cell needs its value. An empty or clashing one needs all of its marks.
+pub fn Sheet.support_of_cell(self, cell: Str) -> Set<Int> {
+  var marks = @marks().filter(mark => mark.cell() == cell)
+  if marks.any(mark => mark.fills) and not @clashing_cells().has(cell) {
+    marks.retain(mark => mark.fills)
+  }
+
+  @support_of(marks)
+}
+
+// Each mark that isn't a given needs the first fact that made it.
+fn Sheet.support_of(self, marks: [Pencil]) -> Set<Int> {
+  var support = Set<Int>()
+  for made in marks.filter(mark => not givens.has(mark)) {
+    first = @facts.first_where(fact => fact.marks.has(made)) else panic("a fact made it")
+    support.add_all(first.support)
+  }
+
+  support
+}
+
 pub fn Sheet.assuming(self) -> Text {
   if @guesses.is_empty() { return "" }
   ", assuming {@guesses.map(guess => "{guess.name}").join(", ")}"
@@ -184,11 +205,5 @@ pub fn Host.notes_with_only(self, steps: Set<Int>) -> Text {
 
 // Returns the support of a bare `answer` on the next line.
 pub fn Host.support_of_grid(self) -> Set<Int> {
-  var support = @least_support()
-  for filled in @top.marks().filter(mark => mark.fills and not givens.has(mark)) {
-    first = @top.facts.first_where(fact => fact.marks.has(filled)) else panic("a fact made it")
-    support.add_all(first.support)
-  }
-
-  support
+  @least_support().union(@top.support_of(@top.marks().filter(mark => mark.fills)))
 }

@@ -4,8 +4,9 @@ import io
 import printf
 import system
 import ./drawing { draw }
+import ./mark { Cell }
 import ./notebook { Mistake, Notebook }
-import ./recap { recap_answer, recap_step }
+import ./recap { recap_answer, recap_cell, recap_step }
 import ./summary { summarize }
 
 const exit_bad_notes: u8 = 1
@@ -14,19 +15,29 @@ const exit_output_lost: u8 = 3
 
 // Checks a puzzle solver's what-if notes. FILE may be - for standard input.
 type Command =
-  | check(file: cli.FileOrDash)                 // check that no deduction escapes its guess
-  | grid(file: cli.FileOrDash, StoppingPoint)   // show the grid after a step, by default the last
-  | recap(file: cli.FileOrDash, StoppingPoint)  // print only what the answer or a step needed
+  | check(file: cli.FileOrDash)  // check that no deduction escapes its guess
+  | grid(file: cli.FileOrDash, StoppingPoint)  // show the grid after a step, by default the last
+  | recap(file: cli.FileOrDash, Subject)  // print only what the answer, a step or a cell needed
 
 data StoppingPoint {
   at: Text?,          // stop after the step with this label
   line: LineNumber?,  // stop after this line of the file
 } where at is none or line is none, "give --at or --line, but not both"
 
+data Subject {
+  cell: Text?,        // explain this cell, as grid shows it with the same --at or --line
+  at: Text?,          // explain the step with this label
+  line: LineNumber?,  // explain the last step at or above this line of the file
+} where at is none or line is none, "give --at or --line, but not both"
+
 type LineNumber = Int where it >= 1
 
 Command is cli.Cli
 StoppingPoint is cli.Cli { at as "--at LABEL", line as "--line N" }
+
+Subject is cli.Cli {
+  cell as "--cell CELL", at as "--at LABEL", line as "--line N"
+}
 
 // The notes are sound, but don't have what was asked for.
 data NotInNotes { message: Text }
@@ -53,10 +64,21 @@ fn StoppingPoint.conclusion(self, notebook: Notebook) -> Size {
   step
 }
 
-fn chosen_recap(notebook: Notebook, stop: StoppingPoint) -> Text {
-  if stop.at is not none or stop.line is not none {
-    return recap_step(notebook, stop.conclusion(notebook))
+fn find_cell(notebook: Notebook, name: Str) -> Cell {
+  grid = notebook.givens
+  if Cell.parse(name) is some(cell) and grid.has(cell) { return cell }
+  fail NotInNotes {
+    message: "`{name}` isn't a cell of the grid, which ends at r{grid.height()}c{grid.width()}",
   }
+}
+
+fn Subject.recap(self, notebook: Notebook) -> Text {
+  stop = StoppingPoint { at: @at, line: @line }
+  if @cell is some(name) {
+    return recap_cell(notebook, find_cell(notebook, name), stop.step_count(notebook))
+  }
+
+  if @at is not none or @line is not none { return recap_step(notebook, stop.conclusion(notebook)) }
 
   answer = notebook.answer() else fail NotInNotes { message: "there's no `answer` to recap yet" }
   recap_answer(notebook, answer)
@@ -72,7 +94,7 @@ fn Command.output(self, notebook: Notebook) -> Text {
   match self {
     :check(_) => summarize(notebook)
     :grid(_, stop) => draw(notebook, stop.step_count(notebook))
-    :recap(_, stop) => chosen_recap(notebook, stop)
+    :recap(_, subject) => subject.recap(notebook)
   }
 }
 

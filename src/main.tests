@@ -282,9 +282,56 @@ test "recap refuses an abandon, and a step that isn't there" with scenarios {
       == refused(2, ["whatif: the `abandon` on line 5 proves nothing"])
     expect run_command("recap sudoku --line 7")
       == refused(2, ["whatif: there's no step at or above that line"])
-    expect run_command("recap sudoku --at z") == refused(2, ["whatif: no step is labeled `z`"])
+    expect run_command("recap sudoku {each("", "--cell r1c1 ")}--at z")
+      == refused(2, ["whatif: no step is labeled `z`"])
     expect run_command("recap sudoku --line 0").exit_code == 2
     expect run_command("recap sudoku --at a --line 8").stderr.contains("not both")
+  })
+}
+
+test "recap explains a cell, with no answer needed" with scenarios {
+  with_tool(() => {
+    expect run_command("recap - --cell r1c3", input: lucky)
+      == printed(["// Recap of r1c3: 5 of 11 steps, assuming g", lucky_givens, steps_behind_x])
+    expect run_command("recap - --cell {each("R1C5", "r01c005")}", input: lucky) == printed([
+      "// Recap of r1c5: 5 of 11 steps, assuming g, h",
+      lucky_givens,
+      "g: guess r1c2 = 2",
+      "  c: r1c5 != 2 from g",
+      `  h: guess "r1c4 is even"`,
+      "    d: r1c4 = 4 from h",
+      "    e: r1c3 = 3, r1c5 != 4 from d",
+    ])
+  })
+}
+
+test "a given needs no step, and nor does a cell that has no marks yet" with scenarios {
+  (cell, stop) =
+    each(("r1c5", " --line 5"), ("r1c5", " --line 1"), ("r1c5", " --at x"), ("r1c1", ""))
+  with_tool(() => {
+    expect run_command("recap - --cell {cell}{stop}", input: lucky_finish)
+      == printed(["// Recap of {cell}: 0 of 12 steps", lucky_givens])
+  })
+}
+
+test "a cell's recap has the answer if the answer filled it" with scenarios {
+  answer = "    answer r1c5 = 5 from g"
+  with_tool(() => {
+    expect run_command("recap - --cell r1c5", input: "{lucky}\n{answer}") == printed([
+      "// Recap of r1c5: 3 of 12 steps, assuming g, h",
+      lucky_givens,
+      "g: guess r1c2 = 2",
+      `  h: guess "r1c4 is even"`,
+      answer,
+    ])
+  })
+}
+
+test "recap refuses a name that's no cell of the grid" with scenarios {
+  name = each("a", "r1", "r0c1", "r1c0", "r5c1", "r1c5", "r1c99999999999999999999")
+  with_tool(() => {
+    expect run_command("recap sudoku --cell {name}")
+      == refused(2, ["whatif: `{name}` isn't a cell of the grid, which ends at r4c4"])
   })
 }
 
@@ -298,10 +345,13 @@ test "recap needs an answer" with scenarios {
 test "notes with mistakes get only a list of them" with scenarios {
   with_tool(() => {
     write_file("bad", sudoku.replace("from a, not g", "from d, not t"))
-    expect run_command("{each("check", "grid", "recap", "recap --at a")} bad") == refused(1, [
-      "bad:19: can't cite `d`: it holds only inside guess g, which closed on line 18",
-      "bad:19: can't cite `not t`: that guess was abandoned on line 12, which proves nothing",
-    ])
+    expect run_command(
+      "{each("check", "grid", "recap", "recap --at a", "recap --cell r1c1", "recap --cell z")} bad"
+    )
+      == refused(1, [
+        "bad:19: can't cite `d`: it holds only inside guess g, which closed on line 18",
+        "bad:19: can't cite `not t`: that guess was abandoned on line 12, which proves nothing",
+      ])
   })
 }
 

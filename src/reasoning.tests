@@ -30,7 +30,7 @@ test "an ending needs a guess" {
 
 test "an answer closes no guess, and needs each open one without citing it" {
   expect known_after([:guess, :guess, :answer]) == [0, 1, 2]
-  expect reasoning_of([:guess, :deduction, :guess, :answer]).needed_for(3) == [0, 2, 3]
+  expect reasoning_of([:guess, :deduction, :guess, :answer]).needed_for([3]) == [0, 2, 3]
 }
 
 test "a conclusion needs its citations and their guesses, and not the detours" {
@@ -38,5 +38,7 @@ test "a conclusion needs its citations and their guesses, and not the detours" {
   reasoning.add(:deduction, [1, 1])
   reasoning.add(:contradiction, [6])
   reasoning.add(:answer, [7])
-  expect reasoning.needed_for(8) == [1, 4, 6, 7, 8]
+  expect reasoning.needed_for([8]) == [1, 4, 6, 7, 8]
+  expect reasoning.needed_for([5, 0, 5]) == [0, 4, 5]
+  expect reasoning.needed_for([]) == []
 }

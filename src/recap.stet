@@ -7,19 +7,25 @@ import ./summary { assuming }
 
 const indent = "  "
 
-pub fn recap_answer(notebook: Notebook, answer: Size) -> Text { recap(notebook, "Recap", answer) }
+pub fn recap_answer(notebook: Notebook, answer: Size) -> Text { recap(notebook, "Recap", [answer]) }
 
 pub fn recap_step(notebook: Notebook, step: Size) -> Text {
   // An `abandon` has no fact to explain.
   proved require is_usable(notebook.reasoning.steps, step, step + 1)
 
-  recap(notebook, "Recap of line {notebook.entries[step].line_number}", step)
+  recap(notebook, "Recap of line {notebook.entries[step].line_number}", [step])
 }
 
-fn recap(notebook: Notebook, title: Str, conclusion: Size) -> Text {
-  needed = notebook.reasoning.needed_for(conclusion)
+// Explains a cell as the grid shows it once the first `count` steps are made.
+pub fn recap_cell(notebook: Notebook, cell: Cell, count: Size) -> Text {
+  recap(notebook, "Recap of {cell}", notebook.steps_that_mark(cell, count))
+}
+
+fn recap(notebook: Notebook, title: Str, conclusions: [Size]) -> Text {
+  needed = notebook.reasoning.needed_for(conclusions)
   total = notebook.entries.size.with_noun("step", "steps")
-  heading = "// {title}: {needed.size.with_commas()} of {total}{assuming(notebook, conclusion)}"
+  assumed = if needed.last() is some(last) { assuming(notebook, last) } else { "" }
+  heading = "// {title}: {needed.size.with_commas()} of {total}{assumed}"
   var text = "{heading}\n{grid_block(notebook.givens)}\n"
   for step in needed {
     depth = notebook.reasoning.open_guesses(step).size
@@ -45,7 +51,7 @@ pub proof fn no_citation_dangles(notebook: Notebook, answer: Size, kept: Size, a
   require answer < notebook.entries.size and kept < notebook.entries.size
   require at < notebook.entries[kept].statement.citations.size
 
-  spec needed = notebook.reasoning.needed_for(answer)
+  spec needed = notebook.reasoning.needed_for([answer])
   spec citation = notebook.entries[kept].statement.citations[at]
   claim if needed.has(kept) {
     any shown in needed {
@@ -66,7 +72,7 @@ pub proof fn no_cell_is_lost(notebook: Notebook, answer: Size, fact: Size, cell:
   require notebook.entries[answer].statement.is_whole_grid_answer()
   require is_usable(notebook.reasoning.steps, fact, answer) and notebook.fills(fact, cell)
   require not notebook.givens.is_filled(cell)
-  claim any kept in notebook.reasoning.needed_for(answer) {
+  claim any kept in notebook.reasoning.needed_for([answer]) {
     is_usable(notebook.reasoning.steps, kept, answer) and notebook.fills(kept, cell)
   }
 

@@ -1,7 +1,8 @@
 // Compares the checker, the grid and the recap with the model in host.tests, on generated notes.
+import ./drawing { draw }
 import ./grid { Certainty }
 import ./host as model {
-  Host, Move, Pencil, Picks, at_least_one, host_after, host_at_finish, host_ready_to_answer,
+  Host, Move, Pencil, Picks, Sheet, at_least_one, host_after, host_at_finish, host_ready_to_answer,
   label_of,
 }
 
@@ -114,5 +115,31 @@ test "a step's recap is its support, even if its guess closes later" (moves: Lis
     fact = top.facts.last() else panic("the step made a fact")
     title = "Recap of line {first_line + step}"
     expect_recap(recap_step(notebook, step), host, title, fact.support)
+  }
+}
+
+// Returns the cell's face in the drawn grid, and then the lines that list its marks.
+fn drawing_of(notebook: Notebook, cell: Cell, count: Size) -> List<Text> {
+  text = draw(notebook, count)
+  lines = text.lines()
+  row = lines.first_where(line => line.starts_with("r{cell.row} ")) else panic("no such row")
+  ["{row.words().list()[cell.column]}"]
+    + lines.filter(line => line.starts_with("  {cell} ")).map(line => "{line}")
+}
+
+test "a cell's recap is its support, and ends with the cell drawn the same" (
+  moves: List<Move>,
+  row: model.Row,
+  column: model.Column,
+) {
+  set_time_limit(120s)
+  host = host_after(moves)
+  notebook = Notebook.read(host.notes())
+  cell = Cell { row, column }
+  for count, top in [Sheet {}] + host.top_after_each_line {
+    text = recap_cell(notebook, cell, count)
+    support = top.support_of_cell("r{row}c{column}")
+    expect_recap(text, host, "Recap of r{row}c{column}", support)
+    expect drawing_of(Notebook.read(text), cell, support.size) == drawing_of(notebook, cell, count)
   }
 }

@@ -20,6 +20,17 @@ pub spec fn Notebook.knows(self, mark: Mark, count: Int) -> Bool {
   }
 }
 
+pub spec fn Notebook.knows_clash_at(self, cell: Cell, count: Int) -> Bool {
+  any mark: Mark {
+    any other: Mark {
+      mark.cell == cell
+        and @knows(mark, count)
+        and @knows(other, count)
+        and mark.clashes_with(other)
+    }
+  }
+}
+
 // Returns the grid as the host knew it once the first `count` steps were made.
 pub fn Notebook.grid_after(self, count: Size) -> Grid {
   spec steps = @reasoning.steps
@@ -134,11 +145,7 @@ pub spec fn Notebook.has_broken_finish(self) -> Bool {
   @reasoning.steps.last() is some(last)
     and last.kind == :answer
     and last.assumptions.size > 0
-    and any mark: Mark {
-      any other: Mark {
-        @knows(mark, @entries.size) and @knows(other, @entries.size) and mark.clashes_with(other)
-      }
-    }
+    and any cell: Cell { @knows_clash_at(cell, @entries.size) }
 }
 
 // A broken grid is no solution. Outside every guess, first_settled_clash sees to that.
