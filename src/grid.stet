@@ -76,24 +76,25 @@ pub fn Grid.is_empty_at(self, cell: Cell) -> Bool {
   square.values.is_empty()
 }
 
-pub fn Grid.has_clash_at(self, cell: Cell) -> Bool {
-  claim every mark: Mark {
-    every other: Mark {
-      if mark.cell == cell and @shows(mark) and @shows(other) and mark.clashes_with(other) {
-        result
-      }
-    }
-  }
-
-  @square(cell).has_clash()
-}
-
 pub spec fn Grid.shows_clash_at(self, cell: Cell) -> Bool {
   any mark: Mark {
     any other: Mark {
       mark.cell == cell and @shows(mark) and @shows(other) and mark.clashes_with(other)
     }
   }
+}
+
+pub fn Grid.has_clash_at(self, cell: Cell) -> Bool {
+  claim result == @shows_clash_at(cell)
+
+  square = @square(cell)
+  prove every value, _ in square.values { @shows(Mark { cell, relation: :equals, value }) }
+  prove every value, _ in square.crossed_out { @shows(Mark { cell, relation: :differs, value }) }
+  prove if square.values.keys() is [first, second, ..] {
+    first != second and square.values.has(first) and square.values.has(second)
+  }
+
+  square.has_clash()
 }
 
 // Finds the first cell in reading order whose marks clash.
