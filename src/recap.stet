@@ -2,12 +2,17 @@
 import ./grid { Grid }
 import ./mark { Cell }
 import ./notebook { Notebook, has_label }
-import ./reasoning { depends_on, is_usable, open_before }
+import ./reasoning { are_all_known, depends_on, is_usable, open_before }
 import ./summary { assuming }
 
 const indent = "  "
 
-pub fn recap_answer(notebook: Notebook, answer: Size) -> Text { recap(notebook, "Recap", [answer]) }
+pub fn recap_answer(notebook: Notebook, answer: Size) -> Text {
+  proved require notebook.answer() == answer
+
+  prove are_all_known(notebook.reasoning.steps, [answer], answer + 1)
+  recap(notebook, "Recap", [answer])
+}
 
 pub fn recap_step(notebook: Notebook, step: Size) -> Text {
   // An `abandon` has no fact to explain.
@@ -22,6 +27,9 @@ pub fn recap_cell(notebook: Notebook, cell: Cell, count: Size) -> Text {
 }
 
 fn recap(notebook: Notebook, title: Str, conclusions: [Size]) -> Text {
+  // The proofs about recaps in soundness.stet need conclusions that are known at the same time.
+  proved require any count: Size { are_all_known(notebook.reasoning.steps, conclusions, count) }
+
   needed = notebook.reasoning.needed_for(conclusions)
   total = notebook.entries.size.with_noun("step", "steps")
   assumed = if needed.last() is some(last) { assuming(notebook, last) } else { "" }
@@ -46,12 +54,13 @@ fn grid_block(givens: Grid) -> Text {
 }
 
 // Whoever reads a recap never meets a citation whose label it hasn't shown them.
-pub proof fn no_citation_dangles(notebook: Notebook, answer: Size, kept: Size, at: Size) {
+pub proof fn no_citation_dangles(notebook: Notebook, conclusions: [Size], kept: Size, at: Size) {
   require notebook.cites_as_typed()
-  require answer < notebook.entries.size and kept < notebook.entries.size
+  require every conclusion in conclusions { conclusion < notebook.entries.size }
+  require kept < notebook.entries.size
   require at < notebook.entries[kept].statement.citations.size
 
-  spec needed = notebook.reasoning.needed_for([answer])
+  spec needed = notebook.reasoning.needed_for(conclusions)
   spec citation = notebook.entries[kept].statement.citations[at]
   claim if needed.has(kept) {
     any shown in needed {

@@ -23,6 +23,10 @@ pub spec fn are_all_true(facts: [Size], truth: [Bool]) -> Bool {
   every fact in facts { is_true(fact, truth) }
 }
 
+pub spec fn are_all_known(steps: [Step], facts: [Size], count: Int) -> Bool {
+  every fact in facts { is_usable(steps, fact, count) }
+}
+
 // If each step is right by itself, then the answer is true whenever the guesses that are open at it
 // are, however wrong the others were.
 pub proof fn answer_is_true(reasoning: Reasoning, truth: [Bool], answer: Size) {
@@ -32,6 +36,72 @@ pub proof fn answer_is_true(reasoning: Reasoning, truth: [Bool], answer: Size) {
   claim is_true(answer, truth)
 
   true_under_assumptions(reasoning, truth, answer)
+}
+
+// So are a recap's conclusions, whenever the guesses that are open after its last step are.
+pub proof fn conclusions_are_true(
+  reasoning: Reasoning,
+  truth: [Bool],
+  conclusions: [Size],
+  count: Size,
+) {
+  require are_all_known(reasoning.steps, conclusions, count)
+  require every at in 0..reasoning.steps.size { is_right_by_itself(reasoning.steps, truth, at) }
+  claim if reasoning.needed_for(conclusions).last() is some(last)
+      and are_all_true(reasoning.steps[last].assumptions, truth) {
+    are_all_true(conclusions, truth)
+  }
+
+  if reasoning.needed_for(conclusions).last() is some(last)
+      and are_all_true(reasoning.steps[last].assumptions, truth) {
+    prove conclusions.has(last)
+    prove every fact in conclusions { is_true(fact, truth) } by {
+      prove every guess in reasoning.steps[fact].assumptions { is_true(guess, truth) } by {
+        open_since_it_began(reasoning, guess, last, count - 1)
+      }
+
+      true_under_assumptions(reasoning, truth, fact)
+    }
+  }
+}
+
+// Leaving steps out opens and closes no guess: each step of a recap is inside just the guesses that
+// the one above it left open.
+pub proof fn no_block_is_broken(
+  reasoning: Reasoning,
+  conclusions: [Size],
+  count: Size,
+  at: Size,
+  guess: Size,
+) {
+  require are_all_known(reasoning.steps, conclusions, count)
+
+  spec needed = reasoning.needed_for(conclusions)
+  claim if at < needed.size {
+    open_before(reasoning.steps, needed[at]).has(guess)
+      == (at > 0 and reasoning.steps[needed[at - 1]].assumptions.has(guess))
+  }
+
+  steps = reasoning.steps
+  if at < needed.size {
+    kept = needed[at]
+    prove if open_before(steps, kept).has(guess) {
+      depends_on(steps, kept, guess) and needed.has(guess)
+    }
+
+    if at > 0 {
+      above = needed[at - 1]
+      open_since_it_began(reasoning, guess, above, kept - 1)
+      if needed.first_where(user => above < user and depends_on(steps, user, above)) is some(user) {
+        guesses_keep_their_place(reasoning, user - 1)
+        prove is_usable(steps, above, user)
+        open_since_it_began(reasoning, guess, kept - 1, user - 1)
+      } else {
+        prove conclusions.has(above)
+        open_since_it_began(reasoning, guess, kept - 1, count - 1)
+      }
+    }
+  }
 }
 
 proof fn true_under_assumptions(reasoning: Reasoning, truth: [Bool], fact: Size) {
