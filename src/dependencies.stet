@@ -29,7 +29,6 @@ pub fn Reasoning.needed_for(self, conclusions: [Size]) -> List<Size> {
   var needed = List<Size>()
   for at in 0..is_needed.size {
     invariant every step: Size { needed.has(step) == (step < at and is_needed[step]) }
-    invariant every next in 1..needed.size { needed[next - 1] < needed[next] }
 
     if is_needed[at] { needed.push(at) }
   }

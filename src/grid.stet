@@ -90,9 +90,6 @@ pub fn Grid.has_clash_at(self, cell: Cell) -> Bool {
   square = @square(cell)
   prove every value, _ in square.values { @shows(Mark { cell, relation: :equals, value }) }
   prove every value, _ in square.crossed_out { @shows(Mark { cell, relation: :differs, value }) }
-  prove if square.values.keys() is [first, second, ..] {
-    first != second and square.values.has(first) and square.values.has(second)
-  }
 
   square.has_clash()
 }

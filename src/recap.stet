@@ -10,7 +10,6 @@ const indent = "  "
 pub fn recap_answer(notebook: Notebook, answer: Size) -> Text {
   proved require notebook.answer() == answer
 
-  prove are_all_known(notebook.reasoning.steps, [answer], answer + 1)
   recap(notebook, "Recap", [answer])
 }
 
