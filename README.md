@@ -7,8 +7,10 @@ Build it with `stet build`, which writes tmp/main, and put that on your PATH as 
     whatif check FILE                           list the mistakes, or sum up the notes
     whatif grid FILE [--at LABEL | --line N]    show the grid after a step, by default the last
     whatif recap FILE                           print only the steps that the answer needed
+    whatif recap FILE --at LABEL | --line N     print one step, and all that it depends on
+    whatif recap FILE --cell CELL               explain a cell, at the end or at --at or --line
 
-FILE may be `-` for standard input. The exit code is 1 if the notes have mistakes, 2 if the file, the label or the answer that you asked for isn't there or the command line is wrong, and 3 if output was lost. A closed pipe, as with `| head`, ends it quietly with 141.
+FILE may be `-` for standard input. The exit code is 1 if the notes have mistakes, 2 if the file, step, cell or answer that you asked for isn't there, if the step to recap is an `abandon` or if the command line is wrong, and 3 if output was lost. A closed pipe, as with `| head`, ends it quietly with 141.
 
 ## Writing notes
 This is examples/sudoku.txt:
@@ -43,8 +45,8 @@ The notes begin with `grid` and its indented rows, with spaces between the cells
 | `g: guess r1c2 = 4` | Opens an indented block. A guess can be in words too. |
 | `contradiction from a, b` | Ends the block, and rules out its guess and no other. Later steps cite that as `not g`. |
 | `abandon` | Ends the block, and proves nothing. |
-| `answer r1c4 = 4 from f` | The conclusion, which comes last and outside every guess. |
-| `answer` | The conclusion is the grid as it's filled in, so it needs the first step that filled each cell. |
+| `answer r1c4 = 4 from f` | The conclusion, which comes last. Inside guesses, it's a line of the innermost block, and assumes them all. |
+| `answer` | The conclusion is the grid as it's filled in, so it needs the first step that filled each cell, among those that are still known. |
 
 A label is any word or number, and is used once. It's optional on `contradiction`, `abandon` and `answer`. Notes may stop partway, even inside a guess, so you can check them as you solve.
 
@@ -102,17 +104,72 @@ A recap is itself valid notes, so you can step through it with `grid`.
     f: r1c2 = 2 from a, not g
     answer r1c4 = 4 "the last place for a 4 in row 1" from f
 
+## A lucky finish
+If the grid fills up inside a guess, write the answer there. This is examples/lucky.txt:
+
+    // The end of a 4x4 sudoku. Either a 1 or a 2 fits the top left corner.
+    grid
+      . . 3 4
+      3 4 1 2
+      . . 4 3
+      4 3 2 1
+
+    a: r1c1 != 3, r1c1 != 4
+    g: guess r1c1 = 1
+      b: r1c2 = 2 from g
+      c: r3c1 = 2 from g
+      d: r3c2 = 1 from c
+      answer
+
+The answer assumes every open guess, cited or not, and `grid` keeps its brackets. A clash anywhere on the grid at that answer is a mistake.
+
+    $ whatif check examples/lucky.txt
+    OK: 6 steps, 0 guesses ruled out, 0 abandoned.
+    The answer is on line 13, assuming g.
+
+A lucky finish finds a solution without showing that it's the only one. This puzzle has another, with r1c1 = 2.
+
+## A recap of a step or a cell
+Neither needs an answer, so you can use them as you solve. `--at` and `--line` choose a step as they do for `grid`. If each step is right by itself, the conclusion is true whenever the guesses after "assuming" are.
+
+    $ whatif recap examples/lucky.txt --at b
+    // Recap of line 10: 2 of 6 steps, assuming g
+    grid
+      . . 3 4
+      3 4 1 2
+      . . 4 3
+      4 3 2 1
+
+    g: guess r1c1 = 1
+      b: r1c2 = 2 from g
+
+`--cell` explains a cell as `grid` shows it after the last step, or with the same `--at` or `--line`. A filled cell needs the first step that filled it, among those that are known there. An empty or clashing cell needs the first that made each mark that `grid` lists for it. A given needs no step.
+
+    $ whatif recap examples/lucky.txt --cell r3c2
+    // Recap of r3c2: 3 of 6 steps, assuming g
+    grid
+      . . 3 4
+      3 4 1 2
+      . . 4 3
+      4 3 2 1
+
+    g: guess r1c1 = 1
+      c: r3c1 = 2 from g
+      d: r3c2 = 1 from c
+
 ## What's proved, and what's tested
 These are proved of the steps, once each line has been parsed:
 - A label finds just the step that it was typed on, spelled exactly that way.
-- In notes that are accepted, a step rests on every citation that it lists, and on no others. A bare `answer` rests on just the steps outside every guess that were the first to fill a cell, counting a contradiction that ends an outermost guess.
+- In notes that are accepted, a step rests on every citation that it lists, and on no others. A bare `answer` rests on just the steps that were the first to fill a cell, among those that are still known there, counting open guesses and contradictions.
 - A step cites only earlier steps, and never a closed guess, a fact from inside one, or an `abandon`.
 - A contradiction closes the innermost guess alone, and no guess is ended twice. `not g` is accepted only if a contradiction closed g itself, and the guesses around g are still open.
 - Looking up a citation never fails if the citation is fair.
 - In notes that are accepted, no mark that's established outside every guess clashes with another such mark, or with a given.
+- In notes that are accepted, the grid at an answer inside guesses has no clash. The search of that grid finds a cell just if two of its marks clash, and finds the first in reading order.
 - If the notes have an answer, it's found, and no step follows it.
-- If each step is right, given what it cites and the guesses around it, then the answer is true, however wrong the guesses were.
-- The steps chosen for the recap are the answer and all that it depends on, in order, and no others. Each label that they cite is on an earlier one of them. For a bare `answer`, they fill every cell that the notes end up filling.
+- If each step is right, given what it cites and the guesses around it, then the answer is true whenever the guesses that are open at it are, however wrong the others were. So is what a recap concludes, whenever the guesses that are open after its last step are. Naming them after "assuming" is only tested.
+- The steps chosen for a recap are its conclusions and all that those depend on, in order, and no others. Each label that they cite is on an earlier one of them, and each is inside just the guesses that the one above it left open. For a bare `answer`, they fill every cell that the notes end up filling.
+- The conclusions of a cell's recap are just the first known step to make each of its marks, apart from a given, and apart from what's crossed out if the cell is filled and has no clash. That `grid` draws just those marks is only tested.
 - The grid at a step has just the givens and the marks that were known then: nothing from later, and nothing from inside a closed guess. A mark that isn't a given is settled just if it was established outside every guess.
 - The cells counted as empty at a bare `answer` are just those that have no given and weren't filled outside every guess, whatever a closed guess wrote in them.
 - The text that's drawn for one value is in brackets just if that value isn't settled. Laying those texts out is only tested.
@@ -121,8 +178,8 @@ Otherwise the proofs start after the parser and stop before the printing. They d
 - turning text into settled givens and steps, with no line skipped, and checking that the indentation matches the guesses
 - refusing a cell that's off the grid, a value in brackets, an invisible character, or a keyword as a given
 - accepting a whole file that has no mistakes, and which mistakes are reported for one that has
-- choosing the step for `--at` and `--line`, the exit codes, and all that's printed, including that the recap prints just the chosen steps and when `check` mentions empty cells
+- choosing the step for `--at` and `--line` and the cell for `--cell`, the exit codes, and all that's printed, including that a recap prints just the chosen steps, that it reads back as valid notes, and when `check` mentions empty cells
 
-The checker, its count of empty cells, the printed grid and the recap are compared with a plain model, src/host.tests, on generated notes. Those have up to six citations and four marks in a step, labels and values that differ only by case, clashes, and both kinds of answer. Each command is also run on notes of 300,000 steps and on guesses nested 2,000 deep, and `grid` on 100,000 citations inside 4,000 open guesses, each within a time limit.
+The checker, its count of empty cells, the printed grid and the three kinds of recap are compared with a plain model, src/host.tests, on generated notes. Those have up to six citations and four marks in a step, labels and values that differ only by case, clashes, and both kinds of answer, inside guesses and outside them. Each command is also run on notes of 300,000 steps and on guesses nested 2,000 deep, and `grid` on 100,000 citations inside 4,000 open guesses, each within a time limit.
 
 To read the code, start with the rules in src/reasoning.stet, and then src/reader.stet, which applies them to the text.

@@ -62,3 +62,29 @@ awk 'BEGIN {
 
 whatif grid open > out
 grep -q '^r1 *! *\[1\]$' out
+
+# The arguments are a file, how many steps its recap has, and the options that choose that recap.
+try_recap() {
+  file=$1
+  steps=$2
+  shift 2
+  whatif recap "$file" "$@" > recap
+  whatif check recap > out
+  grep -q "^OK: $steps steps" out
+}
+
+try_recap long 50,001 --at s50000
+try_recap long 100,000 --cell r1c1
+try_recap deep 2,001 --line 2003
+try_recap open 4,000 --cell r1c1
+
+# The wide grid, filled inside a lucky guess, and then with a clash in its last cell.
+{ head -n 301 wide; echo 'g: guess r300c300 != y'; tail -n +302 wide | sed 's/^/ /'; } > lucky
+try_commands lucky 90,002 90,002
+try_recap lucky 2 --cell r300c300
+
+sed 's/!= y/= y/' lucky > broken
+code=0
+whatif check broken 2> err || code=$?
+[ "$code" = 1 ]
+grep -q '^broken:90303: the marks in r300c300 clash' err
