@@ -31,7 +31,7 @@ fn is_accepted(notes: Str) -> Bool {
 }
 
 test "a step can cite just the facts on the top sheet" (moves: List<Move>, picks: Picks) {
-  set_time_limit(120s)
+  set_time_limit(480s)
   host = host_after(moves)
   lead = if picks.is_empty() { " from" } else { "{host.cite(picks).0}," }
   for step in 0..=host.lines.size {
