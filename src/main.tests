@@ -384,6 +384,14 @@ test "an invisible character is refused, apart from one byte-order mark" with sc
   expect_slip(notes, line_number, "this line has an invisible character, U+{code}; delete it")
 }
 
+test "an answer that's indented too little is told that it can finish inside the guess"
+    with scenarios {
+  notes = "grid\n  . . . .\ng: guess r1c1 = 1\n  a: r1c2 = 2 from g\nanswer\n"
+  message = "guess g is still open: its block has to end with `contradiction` or `abandon`; "
+    + "you can indent the answer to finish inside the guess"
+  expect_slip(notes, 5, message)
+}
+
 test "a first step that's indented isn't swallowed by the grid" with scenarios {
   notes = "grid\n  1 . .\n  . . .\n  answer from a\n"
   expect_slip(notes, 4, "`answer` is a keyword, so it can't be a given; is this an indented step?")

@@ -3,7 +3,7 @@ part reader, citations, replay, bare_answer, cell_history
 
 import ./grid { Certainty, Grid }
 import ./mark { Cell, Mark }
-import ./reasoning { Reasoning, ends_only_once, is_usable, open_before }
+import ./reasoning { Kind, Reasoning, ends_only_once, is_usable, open_before }
 import ./statement { Citation, Statement, keywords, parse_value }
 import ./tokens { SyntaxError, Token, blank, tokenize }
 

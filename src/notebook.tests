@@ -120,9 +120,13 @@ test "an answer in any form has to be a line of the innermost block" {
   open: List<Str> = ["g: guess r1c1 = 1", "  h: guess r1c2 = 2"]
   answer = each("answer", "end: answer from g", "answer r1c1 != 2 from h", `answer "so" from g`)
   expect mistakes(open + ["    {answer}"]) == []
+
+  hint = "; you can indent the answer to finish inside the guess"
   expect mistakes(open + ["{each("", " ", "  ")}{answer}"])
-    == ["5: guess h is still open: its block has to end with `contradiction` or `abandon`"]
+    == ["5: guess h is still open: its block has to end with `contradiction` or `abandon`{hint}"]
   expect mistakes(open + [`    a: "first"`, "   {answer}"])
+    == ["6: this line doesn't line up with the block of guess h{hint}"]
+  expect mistakes(open + [`    a: "first"`, "{each("     ", "\t")}{answer}"])
     == ["6: this line doesn't line up with the block of guess h"]
 }
 

@@ -92,7 +92,7 @@ fn Reader.read_step(edit self, take entry: Entry) {
   claim if succeeds { @notebook.entries == old @notebook.entries + [old entry] }
 
   if @notebook.answer() is not none { fail Problem("no step can follow the answer") }
-  @notebook.check_indent(entry.indent)
+  @notebook.check_indent(entry.indent, entry.statement.kind)
   @notebook.check_names(entry.statement)
   cites = @grounds_of(entry)
   spec before = @notebook
@@ -128,7 +128,7 @@ fn Reader.grounds_of(edit self, entry: Entry) -> List<Size> {
 }
 
 // The next step belongs to the innermost open guess, and has to be indented to show it.
-fn Notebook.check_indent(self, indent: Str) {
+fn Notebook.check_indent(self, indent: Str, kind: Kind) {
   guess = @open_guesses().last() else {
     if not indent.is_empty() { fail Problem("this line is indented, but no guess is open") }
     return
@@ -136,20 +136,22 @@ fn Notebook.check_indent(self, indent: Str) {
 
   label = @guess_label(guess)
   outer = @entries[guess].indent
+  hint = if kind == :answer { "; you can indent the answer to finish inside the guess" } else { "" }
   if outer.starts_with(indent) {
     fail Problem(
-      "guess {label} is still open: its block has to end with `contradiction` or `abandon`"
+      "guess {label} is still open: its block has to end with `contradiction` or `abandon`{hint}"
     )
   }
 
-  lines_up = if @entries.get(guess + 1) is some(first) {
-    indent == first.indent
+  (lines_up, falls_short) = if @entries.get(guess + 1) is some(first) {
+    (indent == first.indent, first.indent.starts_with(indent))
   } else {
-    indent.starts_with(outer)
+    (indent.starts_with(outer), false)
   }
 
   if not lines_up {
-    fail Problem("this line doesn't line up with the block of guess {label}")
+    problem = "this line doesn't line up with the block of guess {label}"
+    fail Problem(if falls_short { problem + hint } else { problem })
   }
 }
 
