@@ -14,8 +14,9 @@ pub spec fn Notebook.means(self, citation: Citation, step: Int) -> Bool {
   }
 }
 
-pub spec fn Notebook.mean_one_each(self, citations: [Citation], steps: [Size]) -> Bool {
-  citations.size == steps.size and every at in 0..steps.size { @means(citations[at], steps[at]) }
+pub spec fn Notebook.mean_one_each(self, citations: [Citation], runs: [Run]) -> Bool {
+  citations.size == runs.size
+    and every at, run in runs { run.first == run.last and @means(citations[at], run.first) }
 }
 
 // The proofs in reasoning.stet follow each step's `cites`. This ties those to what the host typed.
@@ -25,9 +26,9 @@ pub spec fn Notebook.cites_as_typed(self) -> Bool {
   }
 }
 
-pub spec fn Notebook.are_grounds(self, statement: Statement, step: Int, cites: [Size]) -> Bool {
+pub spec fn Notebook.are_grounds(self, statement: Statement, step: Int, cites: [Run]) -> Bool {
   if statement.kind == :answer and statement.citations.size == 0 {
-    every fact: Size { cites.has(fact) == @is_first_to_fill(fact, step) }
+    every fact: Size { covers(cites, fact) == @is_first_to_fill(fact, step) }
   } else {
     @mean_one_each(statement.citations, cites)
   }

@@ -3,7 +3,7 @@ part of reasoning
 
 // A step depends on what it cites, and on the guesses that it was written inside.
 pub spec fn depends_on(steps: [Step], at: Int, ground: Size) -> Bool {
-  0 <= at < steps.size and (steps[at].cites.has(ground) or open_before(steps, at).has(ground))
+  0 <= at < steps.size and (covers(steps[at].cites, ground) or open_before(steps, at).has(ground))
 }
 
 pub fn Reasoning.needed_for(self, conclusions: [Size]) -> List<Size> {
@@ -39,33 +39,41 @@ pub fn Reasoning.needed_for(self, conclusions: [Size]) -> List<Size> {
 // Every dependency points backward, so one pass from the end finds them all.
 fn Reasoning.flag_needed(self, conclusions: [Size]) -> List<Bool> {
   require every conclusion in conclusions { conclusion < @steps.size }
-  claim is_traced_from(@steps, result, conclusions, 0)
+  claim result.size == @steps.size
+  claim every step in 0..result.size {
+    result[step] == is_asked_for(@steps, result, conclusions, 0, step)
+  }
 
-  var is_needed = List.filled(@steps.size, false)
-  flag_all(edit is_needed, conclusions)
+  var is_needed = List.filled(@steps.size, false), wanted = RunSet(@steps.size)
+  wanted.add_steps(conclusions)
   for at in reverse 0..@steps.size {
-    invariant is_traced_from(@steps, is_needed, conclusions, at)
+    invariant wanted.starts.size == at
+    invariant every step in 0..at {
+      wanted.has(step) == is_asked_for(@steps, is_needed, conclusions, at, step)
+    }
 
+    invariant every step in at..@steps.size {
+      is_needed[step] == is_asked_for(@steps, is_needed, conclusions, at, step)
+    }
+
+    is_needed[at] = wanted.pop()
     if is_needed[at] {
-      flag_all(edit is_needed, @steps[at].cites)
-      flag_all(edit is_needed, @open_guesses(at))
+      wanted.add_runs(@steps[at].cites)
+      wanted.add_steps(@open_guesses(at))
     }
   }
 
   is_needed
 }
 
-// The flags are on the conclusions, and on just what the flagged steps from `first` on depend on.
-spec fn is_traced_from(steps: [Step], flags: [Bool], conclusions: [Size], first: Size) -> Bool {
-  flags.size == steps.size and every ground in 0..flags.size {
-    flags[ground]
-      == (conclusions.has(ground)
-        or any user in first..flags.size { flags[user] and depends_on(steps, user, ground) })
-  }
-}
-
-fn flag_all(edit flags: [Bool], chosen: [Size]) {
-  claim every at in 0..flags.size { flags[at] == ((old flags)[at] or chosen.has(at)) }
-
-  for step in chosen { flags[step] = true }
+// The step is a conclusion, or one of the flagged steps from `first` on depends on it.
+spec fn is_asked_for(
+  steps: [Step],
+  flags: [Bool],
+  conclusions: [Size],
+  first: Size,
+  step: Size,
+) -> Bool {
+  conclusions.has(step)
+    or any user in first..flags.size { flags[user] and depends_on(steps, user, step) }
 }

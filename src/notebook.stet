@@ -3,7 +3,8 @@ part reader, citations, replay, bare_answer, cell_history
 
 import ./grid { Certainty, Grid }
 import ./mark { Cell, Mark }
-import ./reasoning { Kind, Reasoning, ends_only_once, is_usable, open_before }
+import ./reasoning { Kind, Reasoning, are_usable, ends_only_once, is_usable, open_before }
+import ./run { Run, covers }
 import ./statement { Citation, Statement, keywords, parse_value }
 import ./tokens { SyntaxError, Token, blank, tokenize }
 

@@ -101,15 +101,18 @@ fn Reader.read_step(edit self, take entry: Entry) {
 }
 
 // Returns the steps that an entry rests on, and notes each citation that isn't allowed.
-fn Reader.grounds_of(edit self, entry: Entry) -> List<Size> {
+fn Reader.grounds_of(edit self, entry: Entry) -> List<Run> {
   claim identical(@notebook, old @notebook)
   claim @mistakes.size >= (old @mistakes).size
   claim if @mistakes.is_empty() {
     @notebook.are_grounds(entry.statement, @notebook.entries.size, result)
   }
 
-  if entry.statement.is_whole_grid_answer() { return @notebook.steps_that_fill_cells() }
-  var cites = List<Size>()
+  if entry.statement.is_whole_grid_answer() {
+    return @notebook.steps_that_fill_cells().map(step => Run.only(step))
+  }
+
+  var cites = List<Run>()
   for at, citation in entry.statement.citations {
     invariant if @mistakes.is_empty() {
       @notebook.mean_one_each(entry.statement.citations[..at], cites)
@@ -121,7 +124,7 @@ fn Reader.grounds_of(edit self, entry: Entry) -> List<Size> {
       continue
     }
 
-    cites.push(cited)
+    cites.push(Run.only(cited))
   }
 
   cites
@@ -168,8 +171,8 @@ fn Notebook.check_names(self, statement: Statement) {
   }
 }
 
-fn Notebook.add(edit self, take entry: Entry, cites: [Size]) {
-  proved require every cited in cites { is_usable(@reasoning.steps, cited, @reasoning.steps.size) }
+fn Notebook.add(edit self, take entry: Entry, cites: [Run]) {
+  proved require are_usable(@reasoning.steps, cites, @reasoning.steps.size)
   proved require if entry.statement.label is some(label) { @find(label) is none }
   proved require @answer() is none
 

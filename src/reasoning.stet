@@ -2,21 +2,21 @@
 // known by their positions. Labels, cells and text belong to other modules.
 part dependencies, soundness
 
+import ./run { Run, RunSet, covers }
+
 pub type Kind = deduction | guess | contradiction | abandon | answer
 
 // A contradiction's fact is that the guess which it ended is false.
 pub data Step {
   kind: Kind,
-  cites: List<Size>,
+  cites: List<Run>,
   // The guesses that are open after this step, outermost first. Its fact holds if they all do.
   assumptions: List<Size>,
 }
 
 pub type Reasoning { pub readonly steps: List<Step> = [] }
   claim every at in 0..@steps.size { is_nested(@steps, at) }
-  claim every at in 0..@steps.size {
-    every cited in @steps[at].cites { is_usable(@steps, cited, at) }
-  }
+  claim every at in 0..@steps.size { are_usable(@steps, @steps[at].cites, at) }
   claim every at in 0..@steps.size {
     every guess in @steps[at].assumptions { guess <= at and @steps[guess].kind == :guess }
   }
@@ -43,6 +43,12 @@ pub spec fn is_usable(steps: [Step], cited: Int, at: Int) -> Bool {
   0 <= cited < at <= steps.size
     and steps[cited].kind != :abandon
     and every guess in steps[cited].assumptions { open_before(steps, at).has(guess) }
+}
+
+pub spec fn are_usable(steps: [Step], runs: [Run], at: Int) -> Bool {
+  every cited: Size {
+    if covers(runs, cited) { is_usable(steps, cited, at) }
+  }
 }
 
 pub fn Reasoning.new() -> Reasoning { Reasoning {} }
@@ -91,8 +97,8 @@ pub fn Reasoning.known_facts(self, count: Size) -> List<Size> {
   known
 }
 
-pub fn Reasoning.add(edit self, kind: Kind, cites: [Size]) {
-  proved require every cited in cites { is_usable(@steps, cited, @steps.size) }
+pub fn Reasoning.add(edit self, kind: Kind, cites: [Run]) {
+  proved require are_usable(@steps, cites, @steps.size)
   spec open = open_before(old @steps, (old @steps).size)
   claim fails == match kind {
     :deduction | :guess | :answer => false

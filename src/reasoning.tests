@@ -35,10 +35,19 @@ test "an answer closes no guess, and needs each open one without citing it" {
 
 test "a conclusion needs its citations and their guesses, and not the detours" {
   var reasoning = reasoning_of([:deduction, :deduction, :guess, :abandon, :guess, :deduction])
-  reasoning.add(:deduction, [1, 1])
-  reasoning.add(:contradiction, [6])
-  reasoning.add(:answer, [7])
+  reasoning.add(:deduction, [Run.only(1), Run.only(1)])
+  reasoning.add(:contradiction, [Run.only(6)])
+  reasoning.add(:answer, [Run.only(7)])
   expect reasoning.needed_for([8]) == [1, 4, 6, 7, 8]
   expect reasoning.needed_for([5, 0, 5]) == [0, 4, 5]
   expect reasoning.needed_for([]) == []
+}
+
+test "a conclusion needs each step of a run that it cites, and what those cite" {
+  var reasoning = reasoning_of([:deduction, :deduction, :deduction])
+  reasoning.add(:deduction, [Run.only(0)])
+  reasoning.add(:deduction, [Run { first: 1, last: 3 }])
+  reasoning.add(:answer, [Run { first: 2, last: 3 }, Run.only(3)])
+  expect reasoning.needed_for([4]) == [0, 1, 2, 3, 4]
+  expect reasoning.needed_for([5]) == [0, 2, 3, 5]
 }

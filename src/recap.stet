@@ -68,7 +68,7 @@ pub proof fn no_citation_dangles(notebook: Notebook, conclusions: [Size], kept: 
   }
 
   steps = notebook.reasoning.steps
-  cited = steps[kept].cites[at]
+  cited = steps[kept].cites[at].first
   prove notebook.means(citation, cited)
   prove depends_on(steps, kept, cited)
   if open_before(steps, cited).last() is some(guess) { prove depends_on(steps, cited, guess) }

@@ -7,7 +7,10 @@ part of reasoning
 pub spec fn is_right_by_itself(steps: [Step], truth: [Bool], at: Int) -> Bool {
   step = steps.get(at) else return false
   open = open_before(steps, at)
-  are_grounds_true = are_all_true(step.cites, truth) and are_all_true(open, truth)
+  are_grounds_true = are_all_true(open, truth) and every cited: Size {
+    if covers(step.cites, cited) { is_true(cited, truth) }
+  }
+
   match step.kind {
     :guess | :abandon => true
     :deduction | :answer => if are_grounds_true { is_true(at, truth) }
@@ -113,8 +116,10 @@ proof fn true_under_assumptions(reasoning: Reasoning, truth: [Bool], fact: Size)
 
   steps = reasoning.steps
   if are_all_true(open_before(steps, fact), truth) {
-    prove every cited in steps[fact].cites { is_true(cited, truth) } by {
-      true_under_assumptions(reasoning, truth, cited)
+    prove every cited in 0..fact {
+      if covers(steps[fact].cites, cited) { is_true(cited, truth) }
+    } by {
+      if covers(steps[fact].cites, cited) { true_under_assumptions(reasoning, truth, cited) }
     }
   }
 }
@@ -124,11 +129,11 @@ pub proof fn nothing_escapes(reasoning: Reasoning, guess: Size, ending: Size, la
   require ending < later < reasoning.steps.size
   require reasoning.steps[ending].kind is :contradiction | :abandon
   require open_before(reasoning.steps, ending).last() == guess
-  claim every cited in reasoning.steps[later].cites { not (guess <= cited < ending) }
+  claim every cited in guess..ending { not covers(reasoning.steps[later].cites, cited) }
 
   steps = reasoning.steps
   guesses_are_in_order(reasoning, ending - 1)
-  prove every cited in steps[later].cites { not (guess <= cited < ending) } by {
+  prove every cited in guess..ending { not covers(steps[later].cites, cited) } by {
     open_since_it_began(reasoning, guess, cited, ending - 1)
     open_since_it_began(reasoning, guess, ending, later - 1)
   }
