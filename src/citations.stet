@@ -1,22 +1,33 @@
-// Finds the step that a citation means, or says why it can't be cited.
+// Finds the steps that a citation means, or says why they can't be cited.
 part of notebook
+
+// A range can be wrong in several ways at once.
+type BadCitation { messages: List<Text> }
 
 // `a` means the step labeled a, unless that's an ending. `not g` means a contradiction whose
 // innermost guess was g.
-pub spec fn Notebook.means(self, citation: Citation, step: Int) -> Bool {
+pub spec fn Notebook.means(self, reference: Reference, step: Int) -> Bool {
   meant = @reasoning.steps.get(step) else return false
-  if citation.is_negated {
+  if reference.is_negated {
     meant.kind == :contradiction
       and open_before(@reasoning.steps, step).last() is some(guess)
-      and has_label(@entries, guess, citation.label)
+      and has_label(@entries, guess, reference.label)
   } else {
-    has_label(@entries, step, citation.label) and meant.kind is not :contradiction | :abandon
+    has_label(@entries, step, reference.label) and meant.kind is not :contradiction | :abandon
   }
 }
 
-pub spec fn Notebook.mean_one_each(self, citations: [Citation], runs: [Run]) -> Bool {
-  citations.size == runs.size
-    and every at, run in runs { run.first == run.last and @means(citations[at], run.first) }
+// A range means the steps from its first end through its second, in the order of the lines.
+pub spec fn Notebook.spans(self, citation: Citation, run: Run) -> Bool {
+  match citation {
+    :single(reference) => run.first == run.last and @means(reference, run.first)
+    :range(first, last) => @means(Reference { label: first, is_negated: false }, run.first)
+      and @means(Reference { label: last, is_negated: false }, run.last)
+  }
+}
+
+pub spec fn Notebook.span_one_each(self, citations: [Citation], runs: [Run]) -> Bool {
+  citations.size == runs.size and every at in 0..runs.size { @spans(citations[at], runs[at]) }
 }
 
 // The proofs in reasoning.stet follow each step's `cites`. This ties those to what the host typed.
@@ -30,25 +41,79 @@ pub spec fn Notebook.are_grounds(self, statement: Statement, step: Int, cites: [
   if statement.kind == :answer and statement.citations.size == 0 {
     every fact: Size { covers(cites, fact) == @is_first_to_fill(fact, step) }
   } else {
-    @mean_one_each(statement.citations, cites)
+    @span_one_each(statement.citations, cites)
   }
 }
 
-fn Notebook.resolve(self, citation: Citation) -> Size {
+fn Notebook.resolve(self, citation: Citation) -> Run {
+  spec steps = @reasoning.steps
   claim if succeeds {
-    @means(citation, result) and is_usable(@reasoning.steps, result, @reasoning.steps.size)
+    @spans(citation, result) and are_usable(steps, [result], steps.size)
   }
 
   // A fair citation is never refused.
+  claim every run: Run {
+    if @spans(citation, run) and are_usable(steps, [run], steps.size) { succeeds and result == run }
+  }
+
+  match citation {
+    :single(reference) => Run.only(@look_up(reference) catch problem {
+      fail BadCitation { messages: [refusal("{reference}", problem.message)] }
+    })
+    :range(first, last) => @resolve_range(first, last)
+  }
+}
+
+fn refusal(typed: Str, reason: Str) -> Text { "can't cite `{typed}`: {reason}" }
+
+fn Notebook.resolve_range(self, first_label: Str, last_label: Str) -> Run {
+  var messages = List<Text>()
+  if @refusal_of_end(first_label) is some(message) { messages.push(message) }
+  if last_label != first_label and @refusal_of_end(last_label) is some(message) {
+    messages.push(message)
+  }
+
+  (some(first), some(last)) = (@find(first_label), @find(last_label))
+    else fail BadCitation { messages }
+  if last < first {
+    reason = "it runs backwards, since {last_label} was written above {first_label}"
+    messages.push(refusal("{first_label} to {last_label}", reason))
+  }
+
+  if not messages.is_empty() { fail BadCitation { messages } }
+
+  // Both ends can be fine while a whole guess lies between them.
+  run = Run { first, last }
+  if @reasoning.last_ending_in(run) is some(ending) {
+    reason = "it includes {@describe_closed(@guess_ended_by(ending))}"
+    fail BadCitation { messages: [refusal("{first_label} to {last_label}", reason)] }
+  }
+
+  run
+}
+
+fn Notebook.refusal_of_end(self, label: Str) -> Text? {
+  _ = @look_up(Reference { label, is_negated: false }) catch problem {
+    return refusal(label, problem.message)
+  }
+
+  none
+}
+
+fn Notebook.look_up(self, reference: Reference) -> Size {
+  claim if succeeds {
+    @means(reference, result) and is_usable(@reasoning.steps, result, @reasoning.steps.size)
+  }
+
   claim every fact in 0..@reasoning.steps.size {
-    if @means(citation, fact) and is_usable(@reasoning.steps, fact, @reasoning.steps.size) {
+    if @means(reference, fact) and is_usable(@reasoning.steps, fact, @reasoning.steps.size) {
       succeeds and result == fact
     }
   }
 
-  named = @find(citation.label) else fail Problem("no earlier step has that label")
+  named = @find(reference.label) else fail Problem("no earlier step has that label")
   kind = @reasoning.steps[named].kind
-  if citation.is_negated and kind != :guess { fail Problem("only a guess can be ruled out") }
+  if reference.is_negated and kind != :guess { fail Problem("only a guess can be ruled out") }
   if kind is :contradiction | :abandon {
     guess = @guess_ended_by(named)
     is_ruled_out = @reasoning.is_known(named, @reasoning.steps.size)
@@ -56,7 +121,7 @@ fn Notebook.resolve(self, citation: Citation) -> Size {
     fail Problem("it's inside {@describe_closed(guess)}{hint}")
   }
 
-  fact = if citation.is_negated { @refutation_of(named) } else { named }
+  fact = if reference.is_negated { @refutation_of(named) } else { named }
   if not @reasoning.is_known(fact, @reasoning.steps.size) {
     fail Problem("it holds only inside {@describe_closed(@closed_guess_behind(fact))}")
   }

@@ -184,6 +184,73 @@ test "recap follows every citation of a step, however many it has" with scenario
   })
 }
 
+test "recap keeps each step of a range, and prints the range tidily" with scenarios {
+  grid = "grid\n  . . . .\n"
+  (a, b) = ("a: r1c1 = 1", "b: r1c2 = 2 from a")
+  (c, d) = (`c: "the row has a 3/4 pair"`, "d: r1c3 = 3")
+  steps = "{a}\nz: r1c2 != 1\n{b}\n// from chat\n\n{c}\n{d}\ne: r1c4 != 1\n"
+  with_tool(() => {
+    expect run_command("recap -", input: "{grid}{steps}answer r1c4 = 4 from b   to\td\n")
+      == printed(["// Recap: 5 of 7 steps", grid, a, b, c, d, "answer r1c4 = 4 from b to d"])
+  })
+}
+
+test "a range goes by the order of the lines, whatever the labels spell" with scenarios {
+  grid = "grid\n  . . . .\n"
+  (run, last) = ("9: r1c1 = 1\n20: r1c2 = 2\n1: r1c3 = 3", "6: r1c4 = 4 from 9 to 1")
+  notes = "{grid}2: r1c1 != 4\n{run}\n5: r1c3 != 4\n{last}\n"
+  with_tool(() => {
+    expect run_command("recap - --cell r1c4", input: notes)
+      == printed(["// Recap of r1c4: 4 of 6 steps", grid, run, last])
+  })
+}
+
+test "ranges mix with single citations, overlap, and run into an open guess" with scenarios {
+  grid = "grid\n  . . . .\n"
+  needed = """
+    a: r1c1 != 1
+    g: guess r1c2 = 2
+      b: r1c3 = 3
+      c: r1c4 = 3
+      contradiction "two 3s" from a to c
+    d: r1c1 = 2
+    e: r1c3 = 4
+    f: r1c2 = 1 from not g, d to e, e
+    answer from f to f
+    """
+  with_tool(() => {
+    expect run_command("recap -", input: "{grid}z: r1c4 != 9\n{needed}\n")
+      == printed(["// Recap: 9 of 10 steps", grid, needed])
+  })
+}
+
+test "`to` can still be a label, a value or a given" with scenarios {
+  notes = "grid\n  to . .\nto: r1c2 = to\nf: r1c3 != 1 from to\nh: r1c3 = 2 from to  to  f,to\n"
+  with_tool(() => {
+    expect run_command("grid -", input: notes) == printed([
+      "After line 5: h: r1c3 = 2 from to to f, to",
+      "",
+      "    c1  c2  c3",
+      "r1  to  to   2",
+    ])
+  })
+}
+
+test "a backwards range is reported, and reading goes on after it" with scenarios {
+  grid = "grid\n  . . . .\n"
+  misspelled = "{grid}b: r1c1 = 1\na: r1c2 = 2\nc: r1c3 = 3 from a to b\n"
+  early = "{grid}a: r1c1 = 1\nb: r1c2 = 2\nc: r1c3 = 3 from b to a\nd: r1c4 = 4 from a to later\n"
+  with_tool(() => {
+    expect run_command("check -", input: misspelled) == refused(1, [
+      "standard input:5: can't cite `a to b`: it runs backwards, since b was written above a",
+    ])
+    expect run_command("check -", input: "{early}later: \"too late\"\n") == refused(1, [
+      "standard input:5: can't cite `b to a`: it runs backwards, since a was written above b",
+      "standard input:6: can't cite `later`: no earlier step has that label",
+    ])
+  })
+}
+
 test "a bare answer needs the first step that filled each cell" with scenarios {
   grid = "grid\n  . . 3\n"
   needed = "a: r1c1 = 1\ng: guess r1c2 != 2\n  contradiction from g"

@@ -5,7 +5,7 @@ import ./grid { Certainty, Grid }
 import ./mark { Cell, Mark }
 import ./reasoning { Kind, Reasoning, are_usable, ends_only_once, is_usable, open_before }
 import ./run { Run, covers }
-import ./statement { Citation, Statement, keywords, parse_value }
+import ./statement { Citation, Reference, Statement, keywords, parse_value }
 import ./tokens { SyntaxError, Token, blank, tokenize }
 
 pub data Entry { line_number: Int, indent: Text, statement: Statement }

@@ -96,6 +96,56 @@ test "a step can't cite itself or a later one, or negate a deduction" {
   ]
 }
 
+test "a range may run into guesses that are still open" {
+  expect mistakes([
+    "a: r1c1 != 3",
+    "g: guess r1c1 = 1",
+    "  h: guess r1c2 = 2",
+    "    contradiction from a to h",
+    "  b: r1c2 = 1 from a to g, not h",
+    "  answer from b to b",
+  ]) == []
+}
+
+test "a range can't reach across a closed guess, however that ended" {
+  block: List<Str> = ["g: guess r1c1 = 1", " h: guess r1c2 = 2", "  abandon"]
+  ending = each(" abandon", " contradiction from g", " x: contradiction from g")
+  expect mistakes([`a: "above"`] + block + [ending, `b: "below"`, "answer from a to b, a, b, z"])
+    == [
+      "9: can't cite `a to b`: it includes guess g, which closed on line 7",
+      "9: can't cite `z`: no earlier step has that label",
+    ]
+}
+
+test "each end of a range is checked as a single citation is" {
+  closed: List<Str> = [
+    `a: "above"`,
+    "g: guess r1c1 = 1",
+    ` b: "inside"`,
+    " x: contradiction from b",
+  ]
+  (first, last) = each(("a", "b"), ("g", "b"), ("a", "x"), ("b", "c"), ("z", "c"), ("y", "d"))
+  found = mistakes(closed + [`c: "below"`, "d: r1c2 = 2 from {first} to {last}"])
+  expect not found.is_empty()
+  expect found == mistakes(closed + [`c: "below"`, "d: r1c2 = 2 from {first}, {last}"])
+  expect mistakes(["answer from z to z"]) == ["3: can't cite `z`: no earlier step has that label"]
+}
+
+test "a backwards range is a bad citation, even if an end is bad too" {
+  expect mistakes([
+    "b: r1c1 != 1",
+    "g: guess r1c1 = 2",
+    "  a: r1c2 = 1 from g to b, b to g",
+    "  abandon",
+    "answer from a to b",
+  ])
+    == [
+      "5: can't cite `g to b`: it runs backwards, since b was written above g",
+      "7: can't cite `a`: it holds only inside guess g, which closed on line 6",
+      "7: can't cite `a to b`: it runs backwards, since b was written above a",
+    ]
+}
+
 test "labels are compared exactly as they're typed" {
   expect mistakes(["A: r1c1 = 1", "a: r1c2 = 2 from A", "answer from a, A"]) == []
 

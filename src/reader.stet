@@ -115,16 +115,18 @@ fn Reader.grounds_of(edit self, entry: Entry) -> List<Run> {
   var cites = List<Run>()
   for at, citation in entry.statement.citations {
     invariant if @mistakes.is_empty() {
-      @notebook.mean_one_each(entry.statement.citations[..at], cites)
+      @notebook.span_one_each(entry.statement.citations[..at], cites)
     }
 
-    cited = @notebook.resolve(citation) catch problem {
-      message = "can't cite `{citation}`: {problem.message}"
-      @mistakes.push(Mistake { line_number: entry.line_number, message })
+    cited = @notebook.resolve(citation) catch bad {
+      for message in bad.messages {
+        @mistakes.push(Mistake { line_number: entry.line_number, message })
+      }
+
       continue
     }
 
-    cites.push(Run.only(cited))
+    cites.push(cited)
   }
 
   cites

@@ -12,6 +12,8 @@ pub data Step {
   cites: List<Run>,
   // The guesses that are open after this step, outermost first. Its fact holds if they all do.
   assumptions: List<Size>,
+  // The last contradiction or `abandon` so far, which may be this step.
+  latest_ending: Size?,
 }
 
 pub type Reasoning { pub readonly steps: List<Step> = [] }
@@ -20,11 +22,23 @@ pub type Reasoning { pub readonly steps: List<Step> = [] }
   claim every at in 0..@steps.size {
     every guess in @steps[at].assumptions { guess <= at and @steps[guess].kind == :guess }
   }
+  claim every at, step in @steps {
+    if step.latest_ending is some(ending) { ending <= at and is_ending(@steps, ending) }
+  }
+  claim every at, step in @steps {
+    every ending in 0..=at {
+      if is_ending(@steps, ending) { step.latest_ending is some(latest) and ending <= latest }
+    }
+  }
 
 pub data NoGuessToEnd {}
 
 pub spec fn open_before(steps: [Step], at: Int) -> [Size] {
   if 0 < at <= steps.size { steps[at - 1].assumptions } else { [] }
+}
+
+pub spec fn is_ending(steps: [Step], at: Int) -> Bool {
+  steps.get(at) is some(step) and step.kind is :contradiction | :abandon
 }
 
 // A guess opens, an ending closes the innermost guess alone, and an answer closes nothing.
@@ -97,6 +111,22 @@ pub fn Reasoning.known_facts(self, count: Size) -> List<Size> {
   known
 }
 
+// Finds the last step of a run that ends a guess. This is asked for each range, so its work mustn't
+// grow with the run.
+pub fn Reasoning.last_ending_in(self, run: Run) -> Size? {
+  require run.last < @steps.size
+  claim if result is some(ending) {
+    run.first <= ending <= run.last and is_ending(@steps, ending)
+  }
+
+  claim every at in run.first..=run.last {
+    if is_ending(@steps, at) { result is some(ending) and at <= ending }
+  }
+
+  ending = try @steps[run.last].latest_ending
+  if ending >= run.first { ending } else { none }
+}
+
 pub fn Reasoning.add(edit self, kind: Kind, cites: [Run]) {
   proved require are_usable(@steps, cites, @steps.size)
   spec open = open_before(old @steps, (old @steps).size)
@@ -113,12 +143,15 @@ pub fn Reasoning.add(edit self, kind: Kind, cites: [Run]) {
       and added.cites == cites
   }
 
-  var assumptions = copy @open_guesses(@steps.size)
+  var assumptions = copy @open_guesses(@steps.size), latest_ending = @steps.last()?.latest_ending
   match kind {
     :deduction | :answer => {}
     :guess => assumptions.push(@steps.size)
-    :contradiction | :abandon => _ = assumptions.pop() else fail NoGuessToEnd {}
+    :contradiction | :abandon => {
+      _ = assumptions.pop() else fail NoGuessToEnd {}
+      latest_ending = @steps.size
+    }
   }
 
-  @steps.push(Step { kind, cites, assumptions })
+  @steps.push(Step { kind, cites, assumptions, latest_ending })
 }

@@ -62,16 +62,24 @@ pub proof fn no_citation_dangles(notebook: Notebook, conclusions: [Size], kept: 
   spec needed = notebook.reasoning.needed_for(conclusions)
   spec citation = notebook.entries[kept].statement.citations[at]
   claim if needed.has(kept) {
-    any shown in needed {
-      shown < kept and has_label(notebook.entries, shown, citation.label)
+    match citation {
+      :single(reference) => shows_above(notebook, needed, kept, reference.label)
+      :range(first, last) =>
+        shows_above(notebook, needed, kept, first) and shows_above(notebook, needed, kept, last)
     }
   }
 
   steps = notebook.reasoning.steps
-  cited = steps[kept].cites[at].first
-  prove notebook.means(citation, cited)
-  prove depends_on(steps, kept, cited)
-  if open_before(steps, cited).last() is some(guess) { prove depends_on(steps, cited, guess) }
+  run = steps[kept].cites[at]
+  prove notebook.spans(citation, run)
+  prove depends_on(steps, kept, run.first) and depends_on(steps, kept, run.last)
+  if open_before(steps, run.first).last() is some(guess) {
+    prove depends_on(steps, run.first, guess)
+  }
+}
+
+pub spec fn shows_above(notebook: Notebook, shown: [Size], kept: Size, label: Str) -> Bool {
+  any step in shown { step < kept and has_label(notebook.entries, step, label) }
 }
 
 // A cell that the notes end up filling is filled in the recap of a bare `answer` too.

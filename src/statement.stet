@@ -5,8 +5,11 @@ import ./mark { Cell, Mark, Relation, Value }
 import ./reasoning { Kind }
 import ./tokens { SyntaxError, Token }
 
-// `not g`, which is negated, cites the fact that the guess g was ruled out.
-pub data Citation { label: Text, is_negated: Bool }
+// `not g`, which is negated, refers to the fact that the guess g was ruled out.
+pub data Reference { label: Text, is_negated: Bool }
+
+// A range, `b to f`, has the labels of its two ends.
+pub type Citation = single(Reference) | range(first: Text, last: Text)
 
 pub data Statement {
   label: Text?,
@@ -70,9 +73,18 @@ pub fn Statement.content(self) -> Text {
   parts.join(" ")
 }
 
-pub Citation is Shown {
+pub Reference is Shown {
   fn text(self) -> Text {
     if @is_negated { "not {@label}" } else { @label }
+  }
+}
+
+pub Citation is Shown {
+  fn text(self) -> Text {
+    match self {
+      :single(reference) => "{reference}"
+      :range(first, last) => "{first} to {last}"
+    }
   }
 }
 
@@ -155,7 +167,19 @@ fn Parser.citations(edit self) -> List<Citation> {
   citations
 }
 
+// Only a comma could otherwise follow a reference, so `to` needn't be a keyword.
 fn Parser.citation(edit self) -> Citation {
+  first = @reference()
+  if not @eat(:word("to")) { return :single(first) }
+  last = @reference()
+  if first.is_negated or last.is_negated {
+    fail SyntaxError { message: "`not` can't be on an end of a range; cite that guess by itself" }
+  }
+
+  :range(first.label, last.label)
+}
+
+fn Parser.reference(edit self) -> Reference {
   is_negated = @eat(:word("not"))
-  Citation { label: @name("a label"), is_negated }
+  Reference { label: @name("a label"), is_negated }
 }

@@ -8,14 +8,15 @@ fn problem(line: Str) -> Text {
 }
 
 test "each part of a step is read" {
-  expect parse(`12:R1C2!=x"why"from a,not g // a comment`) == Statement {
+  expect parse(`12:R1C2!=x"why"from a,not g,b  to f // a comment`) == Statement {
     label: "12",
     kind: :deduction,
     marks: [Mark { cell: Cell { row: 1, column: 2 }, relation: :differs, value: "x" }],
     words: "why",
     citations: [
-      Citation { label: "a", is_negated: false },
-      Citation { label: "g", is_negated: true },
+      :single(Reference { label: "a", is_negated: false }),
+      :single(Reference { label: "g", is_negated: true }),
+      :range("b", "f"),
     ],
   }
 }
@@ -29,6 +30,8 @@ test "a step prints as it's written" {
     `stop: abandon "too slow"`,
     "abandon",
     "answer r1c1 = 4 from a",
+    "answer from not g, b to f, d, b to b",
+    "to: r1c1 = to from to, not to, to to f, f to to, to to to",
     "answer",
   )
   expect "{parse(line)}" == line
@@ -36,7 +39,7 @@ test "a step prints as it's written" {
 
 // These are close to keywords, cells, comments or each other.
 const names: List<Text> = [
-  "a", "A", "1", "01", "★", "Not", "fromage", "r1c1", "/", "a/b", "..", "deduction",
+  "a", "A", "1", "01", "★", "Not", "fromage", "r1c1", "/", "a/b", "..", "deduction", "to",
 ]
 
 fn name_for(pick: u8) -> Text { names[pick % names.size] }
@@ -44,7 +47,7 @@ fn name_for(pick: u8) -> Text { names[pick % names.size] }
 test "every mark and citation is read as it's typed, and printed back" (
   label: u8,
   written: List<(u16, u16, Relation, u8)>,
-  cited: List<(u8, Bool)>,
+  cited: List<(u8, Bool, u8?)>,
 ) {
   gap = each("", " ", " \t")
   var marks = List<Mark>(), typed_marks = List<Text>()
@@ -55,9 +58,14 @@ test "every mark and citation is read as it's typed, and printed back" (
   }
 
   var citations = List<Citation>(), typed_citations = List<Text>()
-  for (name, is_negated) in cited {
-    citations.push(Citation { label: name_for(name), is_negated })
-    typed_citations.push(if is_negated { "not {gap}{name_for(name)}" } else { name_for(name) })
+  for (name, is_negated, through) in cited {
+    if through is some(last) {
+      citations.push(:range(name_for(name), name_for(last)))
+      typed_citations.push("{name_for(name)} {gap}to{gap} {name_for(last)}")
+    } else {
+      citations.push(:single(Reference { label: name_for(name), is_negated }))
+      typed_citations.push(if is_negated { "not {gap}{name_for(name)}" } else { name_for(name) })
+    }
   }
 
   comma = "{gap},{gap}"
@@ -86,6 +94,15 @@ test "a malformed step says what's wrong" {
   expect problem("not: r1c1 = 1") == "`not` can't be a label"
   expect problem("a: r1c1 = 1 from b c").starts_with("expected a step such as")
   expect problem("a: words without quotes").starts_with("expected a step such as")
+}
+
+test "a range has two ends, and each is a plain label" {
+  expect problem("a: r1c1 = 1 from {each("not b to f", "b to not f", "not b to not b")}")
+    == "`not` can't be on an end of a range; cite that guess by itself"
+  expect problem("a: r1c1 = 1 from {each("b to", "b to, f", "to to")}") == "expected a label"
+  expect problem("a: r1c1 = 1 from b to answer") == "`answer` can't be a label"
+  expect problem("a: r1c1 = 1 from {each("to f", "b TO f", "b to d to f")}")
+    .starts_with("expected a step such as")
 }
 
 test "each kind of step has its own parts" {
