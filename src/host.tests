@@ -25,8 +25,9 @@ pub fn Pencil.clashes_with(self, other: Pencil) -> Bool {
 pub type Marks = List<Pencil> where it.size <= 4
 pub type Action = deduce | guess | contradict | abandon
 
-// Each pick chooses one of the facts that may be cited.
-pub type Picks = List<u8> where it.size <= 6
+// Each pick chooses one of the facts that may be cited, and perhaps a range that ends on it.
+pub data Pick { fact: u8, range: u8? = none }
+pub type Picks = List<Pick> where it.size <= 6
 
 pub data Move { action: Action, marks: Marks = [], picks: Picks, labels_ending: Bool = false }
 
@@ -97,20 +98,39 @@ fn Host.least_support(self) -> Set<Int> {
 }
 
 // Returns the `from` as it's typed, and the support of the step that has it.
-pub fn Host.cite(self, picks: [u8]) -> (Text, Set<Int>) {
+pub fn Host.cite(self, picks: [Pick]) -> (Text, Set<Int>) {
   newest_first = @top.facts.reversed()
   var names = List<Text>(), support = @least_support()
   for pick in picks {
-    fact = newest_first[pick % newest_first.size]
-    names.push(fact.name)
-    support.add_all(fact.support)
+    fact = newest_first[pick.fact % newest_first.size]
+    run = @run_ending_on(fact)
+    if pick.range is some(range) and not run.is_empty() {
+      cited = run[range % run.size..]
+      names.push("{cited[0].name} to {fact.name}")
+      for member in cited { support.add_all(member.support) }
+    } else {
+      names.push(fact.name)
+      support.add_all(fact.support)
+    }
   }
 
   (if names.is_empty() { "" } else { " from {names.join(", ")}" }, support)
 }
 
-pub fn at_least_one(picks: [u8]) -> List<u8> {
-  if picks.is_empty() { [0] } else { picks }
+// Returns the longest run of lines that ends on a fact, if each could be cited by its own label.
+fn Host.run_ending_on(self, last: Fact) -> List<Fact> {
+  var run = List<Fact>(), step = last.support.keys().max() else panic("a fact supports itself")
+  while @top.facts.first_where(fact => fact.name == label_of(step)) is some(fact) {
+    run.push(fact)
+    if step == 0 { break }
+    step -= 1
+  }
+
+  run.reversed()
+}
+
+pub fn at_least_one(picks: [Pick]) -> List<Pick> {
+  if picks.is_empty() { [Pick { fact: 0 }] } else { picks }
 }
 
 pub fn content(marks: [Pencil]) -> Text {

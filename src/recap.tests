@@ -43,6 +43,32 @@ test "a step can cite just the facts on the top sheet" (moves: List<Move>, picks
   }
 }
 
+test "a range is allowed just if each of its steps could be cited by its label" (
+  moves: List<Move>,
+  pick: u16,
+) {
+  var host = host_after(moves)
+  count = host.lines.size
+  end = Int(pick) % count
+  can_cite = List.filled_by(count, step => host.top.facts.any(fact => fact.name == label_of(step)))
+
+  // Reading goes on after a bad citation, so each range gets a line, and all are tried at once.
+  var line_number = host.notes().lines().size, expected = Set<Int>(), refused = Set<Int>()
+  for other in 0..count {
+    for (first, last) in [(end, other), (other, end)] {
+      line_number += 1
+      host.write("t{line_number}: \"next\" from {label_of(first)} to {label_of(last)}")
+      if last < first or can_cite[first..last + 1].has(false) { expected.add(line_number) }
+    }
+  }
+
+  _ = Notebook.read(host.notes()) catch e {
+    for mistake in e.mistakes { refused.add(mistake.line_number) }
+  }
+
+  expect refused == expected
+}
+
 test "the grid at each step has just the marks on the top sheet" (moves: List<Move>) {
   host = host_after(moves)
   notebook = Notebook.read(host.notes())
