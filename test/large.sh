@@ -88,3 +88,13 @@ code=0
 whatif check broken 2> err || code=$?
 [ "$code" = 1 ]
 grep -q '^broken:90303: the marks in r300c300 clash' err
+
+# 300,000 deductions, each of which cites all those above it but the first.
+awk 'BEGIN {
+  print "grid\n . .\ns0: r1c1 != 0\ns1: r1c1 != 1"
+  for (i = 2; i < 300000; i++) printf "s%d: r1c1 != %d from s1 to s%d\n", i, i, i - 1
+  print "answer from s299999 to s299999"
+}' > ranges
+
+try_commands ranges 300,001 300,000
+try_recap ranges 150,000 --at s150000
