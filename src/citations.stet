@@ -84,6 +84,7 @@ fn Notebook.resolve_range(self, first_label: Str, last_label: Str) -> Run {
 
   // Both ends can be fine while a whole guess lies between them.
   run = Run { first, last }
+  proof only_an_ending_spoils(@reasoning, run)
   if @reasoning.last_ending_in(run) is some(ending) {
     reason = "it includes {@describe_closed(@guess_ended_by(ending))}"
     fail BadCitation { messages: [refusal("{first_label} to {last_label}", reason)] }

@@ -3,7 +3,9 @@ part reader, citations, replay, bare_answer, cell_history
 
 import ./grid { Certainty, Grid }
 import ./mark { Cell, Mark }
-import ./reasoning { Kind, Reasoning, are_usable, ends_only_once, is_usable, open_before }
+import ./reasoning {
+  Kind, Reasoning, are_usable, ends_only_once, is_usable, only_an_ending_spoils, open_before,
+}
 import ./run { Run, covers }
 import ./statement { Citation, Reference, Statement, keywords, parse_value }
 import ./tokens { SyntaxError, Token, blank, tokenize }

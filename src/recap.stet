@@ -82,6 +82,31 @@ pub spec fn shows_above(notebook: Notebook, shown: [Size], kept: Size, label: St
   any step in shown { step < kept and has_label(notebook.entries, step, label) }
 }
 
+// A recap that keeps a step has every line between the ends of its ranges. None of those is from a
+// closed guess.
+pub proof fn no_range_has_a_gap(notebook: Notebook, conclusions: [Size], kept: Size, at: Size) {
+  require notebook.cites_as_typed()
+  require every conclusion in conclusions { conclusion < notebook.entries.size }
+  require kept < notebook.entries.size
+  require at < notebook.entries[kept].statement.citations.size
+
+  spec needed = notebook.reasoning.needed_for(conclusions)
+  claim if needed.has(kept)
+      and notebook.entries[kept].statement.citations[at] is :range(first_label, last_label) {
+    notebook.find(first_label) is some(first)
+      and notebook.find(last_label) is some(last)
+      and first <= last
+      and every step in first..=last {
+        needed.has(step) and is_usable(notebook.reasoning.steps, step, kept)
+      }
+  }
+
+  steps = notebook.reasoning.steps
+  run = steps[kept].cites[at]
+  prove notebook.spans(notebook.entries[kept].statement.citations[at], run)
+  prove every step in run.first..=run.last { depends_on(steps, kept, step) }
+}
+
 // A cell that the notes end up filling is filled in the recap of a bare `answer` too.
 pub proof fn no_cell_is_lost(notebook: Notebook, answer: Size, fact: Size, cell: Cell) {
   require notebook.cites_as_typed() and answer < notebook.entries.size

@@ -98,9 +98,12 @@ pub proof fn no_block_is_broken(
       if needed.first_where(user => above < user and depends_on(steps, user, above)) is some(user) {
         guesses_keep_their_place(reasoning, user - 1)
         prove is_usable(steps, above, user)
+        prove kept <= user
         open_since_it_began(reasoning, guess, kept - 1, user - 1)
       } else {
         prove conclusions.has(above)
+        prove conclusions.has(needed[needed.size - 1])
+        prove kept < count
         open_since_it_began(reasoning, guess, kept - 1, count - 1)
       }
     }
@@ -137,6 +140,38 @@ pub proof fn nothing_escapes(reasoning: Reasoning, guess: Size, ending: Size, la
     open_since_it_began(reasoning, guess, cited, ending - 1)
     open_since_it_began(reasoning, guess, ending, later - 1)
   }
+}
+
+// If a run's last step is usable, then all of it is just if no guess ends inside it.
+pub proof fn only_an_ending_spoils(reasoning: Reasoning, run: Run) {
+  spec steps = reasoning.steps
+
+  require is_usable(steps, run.last, steps.size) and not is_ending(steps, run.first)
+
+  claim are_usable(steps, [run], steps.size)
+    == every at in run.first..=run.last { not is_ending(steps, at) }
+
+  if reasoning.last_ending_in(run) is some(ending) {
+    if open_before(steps, ending).last() is some(guess) {
+      guesses_are_in_order(reasoning, ending - 1)
+      open_since_it_began(reasoning, guess, ending, steps.size - 1)
+      prove covers([run], ending - 1) and not is_usable(steps, ending - 1, steps.size)
+    }
+  } else {
+    prove every step in run.first..=run.last { is_usable(steps, step, steps.size) } by {
+      stays_open(reasoning, step, run.last)
+    }
+  }
+}
+
+proof fn stays_open(reasoning: Reasoning, earlier: Size, at: Size) {
+  require earlier <= at < reasoning.steps.size
+  require every between in earlier..=at { not is_ending(reasoning.steps, between) }
+  claim every guess in reasoning.steps[earlier].assumptions {
+    reasoning.steps[at].assumptions.has(guess)
+  }
+
+  if at > earlier { stays_open(reasoning, earlier, at - 1) }
 }
 
 // No guess is ended twice, so one that was abandoned can't be ruled out as well.
