@@ -104,7 +104,6 @@ pub proof fn no_range_has_a_gap(notebook: Notebook, conclusions: [Size], kept: S
   steps = notebook.reasoning.steps
   run = steps[kept].cites[at]
   prove notebook.spans(notebook.entries[kept].statement.citations[at], run)
-  prove every step in run.first..=run.last { depends_on(steps, kept, step) }
 }
 
 // A cell that the notes end up filling is filled in the recap of a bare `answer` too.

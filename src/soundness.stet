@@ -155,6 +155,8 @@ pub proof fn only_an_ending_spoils(reasoning: Reasoning, run: Run) {
     if open_before(steps, ending).last() is some(guess) {
       guesses_are_in_order(reasoning, ending - 1)
       open_since_it_began(reasoning, guess, ending, steps.size - 1)
+
+      // The step above the ending is in the run, and inside the guess that closed.
       prove covers([run], ending - 1) and not is_usable(steps, ending - 1, steps.size)
     }
   } else {
