@@ -42,6 +42,7 @@ The notes begin with `grid` and its indented rows, with spaces between the cells
 |-|-|
 | `a: r1c2 = 3, r1c3 != 5 from b, c` | A deduction, which fills cells or crosses values out. With no `from`, it follows from the puzzle and the open guesses alone. |
 | `a: "row 1 has a 2/4 pair" from b` | A deduction in words. Any step can have words in quotes, and after marks they're just a remark. |
+| `h: r1c2 = 3 from not g, b to f` | Any `from` can have ranges. `b to f` cites the steps from b through f. |
 | `g: guess r1c2 = 4` | Opens an indented block. A guess can be in words too. |
 | `contradiction from a, b` | Ends the block, and rules out its guess and no other. Later steps cite that as `not g`. |
 | `abandon` | Ends the block, and proves nothing. |
@@ -104,6 +105,29 @@ A recap is itself valid notes, so you can step through it with `grid`.
     f: r1c2 = 2 from a, not g
     answer r1c4 = 4 "the last place for a 4 in row 1" from f
 
+## Citing a range
+`d to h` cites the steps from d through h, both included. It goes by the order of the lines, whatever the labels spell, so this recap keeps e as well.
+
+    $ sed 's/from d, h/from d to h/' examples/sudoku.txt | whatif recap - --line 17
+    // Recap of line 17: 5 of 13 steps, assuming g
+    grid
+      1 . . .
+      . . . 2
+      . . 4 .
+      . 3 . .
+
+    g: guess r1c2 = 4
+      d: r1c4 = 3 from g
+      e: r2c1 = 3 from g
+      h: guess r1c3 = 3
+        contradiction "two 3s in row 1" from d to h
+
+Ranges may overlap, and may be mixed with single citations. Each end is a label with no `not`. A range can't run backwards, or across a guess that's closed, so cite each side of such a guess separately, as in `from a to b, not g, f`.
+
+    $ sed 's/from f$/from a to f, f to b/' examples/sudoku.txt | whatif check -
+    standard input:20: can't cite `a to f`: it includes guess g, which closed on line 18
+    standard input:20: can't cite `f to b`: it runs backwards, since b was written above f
+
 ## A lucky finish
 If the grid fills up inside a guess, write the answer there. This is examples/lucky.txt:
 
@@ -160,15 +184,16 @@ Neither needs an answer, so you can use them as you solve. `--at` and `--line` c
 ## What's proved, and what's tested
 These are proved of the steps, once each line has been parsed:
 - A label finds just the step that it was typed on, spelled exactly that way.
-- In notes that are accepted, a step rests on every citation that it lists, and on no others. A bare `answer` rests on just the steps that were the first to fill a cell, among those that are still known there, counting open guesses and contradictions.
-- A step cites only earlier steps, and never a closed guess, a fact from inside one, or an `abandon`.
+- In notes that are accepted, a step rests on every citation that it lists, and on no others. A range stands for just the steps from its first end through its second. A bare `answer` rests on just the steps that were the first to fill a cell, among those that are still known there, counting open guesses and contradictions.
+- A step cites only earlier steps, and never a closed guess, a fact from inside one, or an `abandon`, even in the middle of a range.
 - A contradiction closes the innermost guess alone, and no guess is ended twice. `not g` is accepted only if a contradiction closed g itself, and the guesses around g are still open.
-- Looking up a citation never fails if the citation is fair.
+- Looking up a citation never fails if the citation is fair. A range is fair if its ends are, they're in order, and every step between them is still known.
 - In notes that are accepted, no mark that's established outside every guess clashes with another such mark, or with a given.
 - In notes that are accepted, the grid at an answer inside guesses has no clash. The search of that grid finds a cell just if two of its marks clash, and finds the first in reading order.
 - If the notes have an answer, it's found, and no step follows it.
 - If each step is right, given what it cites and the guesses around it, then the answer is true whenever the guesses that are open at it are, however wrong the others were. So is what a recap concludes, whenever the guesses that are open after its last step are. Naming them after "assuming" is only tested.
 - The steps chosen for a recap are its conclusions and all that those depend on, in order, and no others. Each label that they cite is on an earlier one of them, and each is inside just the guesses that the one above it left open. For a bare `answer`, they fill every cell that the notes end up filling.
+- If a step is chosen for a recap, so is every step from the first end of each of its ranges through the second.
 - The conclusions of a cell's recap are just the first known step to make each of its marks, apart from a given, and apart from what's crossed out if the cell is filled and has no clash. That `grid` draws just those marks is only tested.
 - The grid at a step has just the givens and the marks that were known then: nothing from later, and nothing from inside a closed guess. A mark that isn't a given is settled just if it was established outside every guess.
 - The cells counted as empty at a bare `answer` are just those that have no given and weren't filled outside every guess, whatever a closed guess wrote in them.
@@ -176,10 +201,10 @@ These are proved of the steps, once each line has been parsed:
 
 Otherwise the proofs start after the parser and stop before the printing. They don't rule out a crash, since indexes and sizes are checked at run time. These are only tested:
 - turning text into settled givens and steps, with no line skipped, and checking that the indentation matches the guesses
-- refusing a cell that's off the grid, a value in brackets, an invisible character, or a keyword as a given
+- refusing `not` on an end of a range, a cell that's off the grid, a value in brackets, an invisible character, or a keyword as a given
 - accepting a whole file that has no mistakes, and which mistakes are reported for one that has
 - choosing the step for `--at` and `--line` and the cell for `--cell`, the exit codes, and all that's printed, including that a recap prints just the chosen steps, that it reads back as valid notes, and when `check` mentions empty cells
 
-The checker, its count of empty cells, the printed grid and the three kinds of recap are compared with a plain model, src/host.tests, on generated notes. Those have up to six citations and four marks in a step, labels and values that differ only by case, clashes, and both kinds of answer, inside guesses and outside them. Each command is also run on notes of 300,000 steps and on guesses nested 2,000 deep, and `grid` on 100,000 citations inside 4,000 open guesses, each within a time limit.
+The checker, its count of empty cells, the printed grid and the three kinds of recap are compared with a plain model, src/host.tests, on generated notes. Those have up to six citations or ranges and four marks in a step, labels and values that differ only by case, clashes, and both kinds of answer, inside guesses and outside them. Each command is also run on notes of 300,000 steps, with and without a long range in each, and on guesses nested 2,000 deep, and `grid` on 100,000 citations inside 4,000 open guesses, each within a time limit.
 
 To read the code, start with the rules in src/reasoning.stet, and then src/reader.stet, which applies them to the text.
