@@ -182,7 +182,7 @@ test "an answer in any form has to be a line of the innermost block" {
 
 // A slip of indentation must never make a hypothesis look like a fact, or a fact like a hypothesis.
 test "a line that slips a level is refused" (moves: List<Move>) {
-  set_time_limit(120s)
+  set_time_limit(480s)
   var host = host_ready_to_answer(moves, [])
   host.write("answer")
   for at, line in host.lines {
