@@ -182,28 +182,37 @@ Neither needs an answer, so you can use them as you solve. `--at` and `--line` c
       d: r3c2 = 1 from c
 
 ## What's proved, and what's tested
-These are proved of the steps, once each line has been parsed:
-- A label finds just the step that it was typed on, spelled exactly that way.
-- In notes that are accepted, a step rests on every citation that it lists, and on no others. A range stands for just the steps from its first end through its second. A bare `answer` rests on just the steps that were the first to fill a cell, among those that are still known there, counting open guesses and contradictions.
-- A step cites only earlier steps, and never a closed guess, a fact from inside one, or an `abandon`, even in the middle of a range.
-- A contradiction closes the innermost guess alone, and no guess is ended twice. `not g` is accepted only if a contradiction closed g itself, and the guesses around g are still open.
-- Looking up a citation never fails if the citation is fair. A range is fair if its ends are, they're in order, and every step between them is still known.
-- In notes that are accepted, no mark that's established outside every guess clashes with another such mark, or with a given.
-- In notes that are accepted, the grid at an answer inside guesses has no clash. The search of that grid finds a cell just if two of its marks clash, and finds the first in reading order.
-- If the notes have an answer, it's found, and no step follows it.
-- If each step is right, given what it cites and the guesses around it, then the answer is true whenever the guesses that are open at it are, however wrong the others were. So is what a recap concludes, whenever the guesses that are open after its last step are. Naming them after "assuming" is only tested.
-- The steps chosen for a recap are its conclusions and all that those depend on, in order, and no others. Each label that they cite is on an earlier one of them, and each is inside just the guesses that the one above it left open. For a bare `answer`, they fill every cell that the notes end up filling.
-- If a step is chosen for a recap, so is every step from the first end of each of its ranges through the second.
-- The conclusions of a cell's recap are just the first known step to make each of its marks, apart from a given, and apart from what's crossed out if the cell is filled and has no clash. That `grid` draws just those marks is only tested.
-- The grid at a step has just the givens and the marks that were known then: nothing from later, and nothing from inside a closed guess. A mark that isn't a given is settled just if it was established outside every guess.
-- The cells counted as empty at a bare `answer` are just those that have no given and weren't filled outside every guess, whatever a closed guess wrote in them.
-- The text that's drawn for one value is in brackets just if that value isn't settled. Laying those texts out is only tested.
+The rules below are proved of the steps, once each line has been parsed. A step is *known* from when it's written until a guess around it closes. A guess is known until it closes, and its contradiction is then known in the block outside it. An `abandon` is never known.
 
-Otherwise the proofs start after the parser and stop before the printing. They don't rule out a crash, since indexes and sizes are checked at run time. These are only tested:
+Citations:
+- A label finds just the step that it was typed on, spelled exactly that way.
+- A citation is allowed just if its step is known, though a contradiction has to be cited as `not g`. So no step cites a later step, a closed guess, a fact from inside one, or an `abandon`.
+- A range stands for the steps from its first end through its second. It's allowed just if its ends could be cited alone, they're in order, and every step between them is known.
+- A contradiction closes only the innermost guess, and no guess is ended twice. `not g` is allowed just if a contradiction closed g itself, and the guesses around g are still open.
+
+Notes that are accepted:
+- A step rests on just the citations that it lists. A bare `answer` rests on just the first known step to fill each cell that has no given.
+- No mark that's established outside every guess clashes with another such mark, or with a given. The grid at an answer inside guesses has no clash either.
+- If there's an answer, it's found, and no step follows it.
+- Suppose that each step is right, given what it cites and the guesses around it. Then the answer is true whenever the guesses that are open at it are, however wrong the others were. So is a recap's conclusion, whenever the guesses that are open after its last step are.
+
+Recaps:
+- A recap keeps just its conclusions and all that they depend on, in order. A step depends on the guesses around it and on what it rests on, including every step of a range.
+- Each label that a recap cites is on an earlier step of that recap, and leaving steps out never opens or closes a guess.
+- The recap of a bare `answer` fills every cell that the notes end up filling.
+- A cell's recap concludes with the first known step to make each of its marks. A given needs no step, and crossed-out values count only if the cell is empty or has a clash.
+
+The grid:
+- The grid at a step has just the givens and the marks of the steps known then: nothing from later, and nothing from inside a closed guess.
+- A mark that isn't a given is *settled* just if it was established outside every guess. A value's text has brackets just if the value isn't settled.
+- The count of empty cells at a bare `answer` is of those that have no given, and that no known step filled. So an open guess can fill a cell, but what was written inside a closed one can't.
+
+The proofs start after the parser and stop before the printing. They don't rule out a crash, since indexes and sizes are checked at run time. These are only tested:
 - turning text into settled givens and steps, with no line skipped, and checking that the indentation matches the guesses
 - refusing `not` on an end of a range, a cell that's off the grid, a value in brackets, an invisible character, or a keyword as a given
 - accepting a whole file that has no mistakes, and which mistakes are reported for one that has
-- choosing the step for `--at` and `--line` and the cell for `--cell`, the exit codes, and all that's printed, including that a recap prints just the chosen steps, that it reads back as valid notes, and when `check` mentions empty cells
+- handing the right step or cell to the proved code, whether that's the answer or what `--at`, `--line` or `--cell` asks for
+- the exit codes, and all that's printed: that `grid` draws each mark in its place, that a recap prints just the kept steps and reads back as valid notes, the guesses named after "assuming", and when `check` mentions empty cells
 
 The checker, its count of empty cells, the printed grid and the three kinds of recap are compared with a plain model, src/host.tests, on generated notes. Those have up to six citations or ranges and four marks in a step, labels and values that differ only by case, clashes, and both kinds of answer, inside guesses and outside them. Each command is also run on notes of 300,000 steps, with and without a long range in each, and on guesses nested 2,000 deep, and `grid` on 100,000 citations inside 4,000 open guesses, each within a time limit.
 
