@@ -26,3 +26,26 @@ These gaps can still mislead a host, but you've settled them, and they behave as
 
 ### What's called proved
 README.md said that a bare `answer` counts as empty each cell that wasn't filled outside every guess. That's been wrong since the lucky finish: the claim and the program both count a cell that an open guess filled as filled. I corrected it. README.md now also says that handing the right step or cell to the proved code is only tested, and its list is in plainer words.
+
+## 2027-01-08, at 0b7e7cd
+No bug found. The code is the same as above, so I looked where that review didn't.
+
+### What I tried
+- 300 4x4 sudokus, with notes written by a backtracking solver, and judged against every solution of the puzzle instead of a model. Each mark on 17,000 grids was true under the guesses named, and each settled mark was true outright. 10,800 recaps read back, each with the same guesses as its step or the same marks in its cell. `grid --line N` always matched the notes cut off at line N.
+- 28,000 copies of those notes with one line indented differently. Each was refused, or had the same recap. Of 4,400 with a guess or an ending left out or doubled, all were refused but 92, which are question 1 below.
+- The command line: labels that look like options, odd line numbers and cell names, repeated options, and file names with control characters or bad UTF-8.
+- Input that comes a byte at a time, non-blocking pipes, a terminal, closed streams, UTF-16, a file replaced while it's read, and a recap appended to its own notes.
+- Grids pasted in other common formats, capitalized keywords, curly quotes, and wide characters.
+- A 15 MB remark, a value with a million accents, grids of 300,000 by 1 and 1 by 300,000, 200,000 guesses ruled out and 200,000 values in one cell. Each command took under a second.
+- The nine commands that README.md shows. Each prints what it says.
+
+### For the owner to decide
+None of these goes against README.md or NOTES.md, but each could mislead a host.
+
+1. **Should a block that's indented twice as far as usual get a warning?** If I forget an inner `guess` line that would have been first in its block, and nothing cites it, its contradiction rules out the outer guess. So `g: guess r1c1 = 1`, followed by `a: r1c3 = 3` and `contradiction from a` at four spaces, settles `r1c1 != 1`.
+2. **Should a keyword be refused as a label in any case?** Inside `g: guess r1c1 = 1`, the line `Contradiction: "two 1s" from g, a` is a deduction labeled Contradiction, so g stays open and an `answer` may finish inside it. `Guess: r1c1 = 1`, with nothing indented below it, is a settled fact.
+3. **Should a grid that's pasted in another format get a warning?** With the rows `1 0 0 4` and `0 0 2 0`, or with `_` for an empty cell, every cell is a given, so a bare `answer` passes with no empty cells mentioned. The same goes for rows such as `1..4`, which make one column. In `1 . | . 4` the bar is a column, so `r1c4 = 3` fills the puzzle's third cell, and doesn't clash with the 4.
+4. **Should a lucky finish be refused if it repeats a guess of several marks that was ruled out?** After `g: guess r1c1 = 1, r1c2 = 2` ends in a contradiction, the same guess under the label h, with `answer` inside it, passes as OK. Its recap drops the contradiction. With one mark, that's refused as a clash.
+5. **Should notes that aren't UTF-8 be reported with a line number?** One Latin-1 `é`, even in a comment, gives only "it isn't UTF-8 text", so the host has to hunt for it. The exit code is 2, which README.md doesn't list for this.
+
+The settled gap about words after a guess's mark can also fill a cell: ruling out `guess r1c1 != 1 "and r1c2 is odd"` settles `r1c1 = 1`. README.md shows only the crossing-out.
