@@ -464,6 +464,15 @@ test "a first step that's indented isn't swallowed by the grid" with scenarios {
   expect_slip(notes, 4, "`answer` is a keyword, so it can't be a given; is this an indented step?")
 }
 
+test "a keyword with a capital and a colon isn't taken for a label" with scenarios {
+  guess = "grid\n  . .\ng: guess r1c1 = 1\n  a: r1c2 = 1 from g\n"
+  (notes, line_number, word) = each(
+    ("grid\n  . .\nGuess: r1c1 = 1\nb: r1c2 = 2 from Guess\n", 3, "Guess"),
+    ("{guess}  Contradiction: \"two 1s\" from g, a\n  answer\n", 5, "Contradiction"),
+  )
+  expect_slip(notes, line_number, "`{word}` can't be a label, since it spells a keyword")
+}
+
 test "brackets and invisible characters pass where they do no harm" with scenarios {
   grid = "grid\n  [ . .\n"
   first = "[1]: r1c2 = ] \"not [3],\u{200b} from chat\""
