@@ -84,6 +84,21 @@ test "a keyword can't be a label or a value" {
   expect problem("a: r1c1 = {word}") == "`{word}` can't be a value"
 }
 
+test "no mix of capitals makes a keyword a label, though it makes one a value" (capitals: u16) {
+  keyword = each("guess", "contradiction", "abandon", "answer", "from", "not")
+  var word = ""
+  for at, letter in keyword.char_list() {
+    word.push_char(if ((capitals >> at) & 1) == 1 { letter.upper_ascii() } else { letter })
+  }
+
+  for line in ["#: r1c1 = 1", `# : "so" from a`, "#: guess r1c1 = 1", "answer from not #"] {
+    expect problem(line.replace("#", word)).starts_with("`{word}` can't be a label")
+    expect problem(line.replace("#", "{word}2")) == "accepted"
+  }
+
+  expect (problem("a: r1c1 = {word}") == "accepted") == (word != keyword)
+}
+
 test "a malformed step says what's wrong" {
   expect problem("a: r1 = 3") == "`r1` isn't a cell, such as r1c2"
   expect problem("a: r1c1 =") == "expected a value"
