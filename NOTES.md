@@ -30,7 +30,7 @@ Should a range be able to reach across a closed guess? `b to f` cites every step
 - A label on `contradiction` or `abandon` is only for `--at`, and can't be cited.
 - The lines of a block have the same indentation, which is their guess's followed by more spaces or tabs. Other steps have none.
 - Labels and values are compared exactly as they're typed, and only a cell's name ignores case. They can't contain spaces, `:`, `,`, `=`, `!`, `"` or `//`, and in a step they can't be `.`.
-- The keywords `guess`, `contradiction`, `abandon`, `answer`, `from` and `not`, spelled exactly so, can't be labels, values or givens. So an indented first step can't pass for a row of the grid. `to` isn't a keyword, and makes a range only when it follows a cited label.
+- The keywords `guess`, `contradiction`, `abandon`, `answer`, `from` and `not`, spelled exactly so, can't be values or givens. So an indented first step can't pass for a row of the grid. A keyword as a label, in any mix of ASCII capitals, stops the reading even in a citation. `to` isn't a keyword, and makes a range only when it follows a cited label.
 - Notes are UTF-8, and have no control characters or text-direction marks outside comments, apart from tabs. A line ends only at LF or CR LF, so a comment runs on past a lone CR.
 - Outside quotes and comments, any space but a plain one or a tab, such as a no-break or full-width space, is a mistake.
 - Outside quotes and comments, U+00AD, U+200B, U+2060 and U+FEFF are mistakes, and the message gives the code point. One U+FEFF at the very start of the notes is ignored.

@@ -49,7 +49,7 @@ The notes begin with `grid` and its indented rows, with spaces between the cells
 | `answer r1c4 = 4 from f` | The conclusion, which comes last. Inside guesses, it's a line of the innermost block, and assumes them all. |
 | `answer` | The conclusion is the grid as it's filled in, so it needs the first step that filled each cell, among those that are still known. |
 
-A label is any word or number, and is used once. It's optional on `contradiction`, `abandon` and `answer`. Notes may stop partway, even inside a guess, so you can check them as you solve.
+A label is any word or number, and is used once. It can't be one of the keywords `guess`, `contradiction`, `abandon`, `answer`, `from` and `not`, in any mix of capitals, so `Guess: r1c1 = 1` is refused. It's optional on `contradiction`, `abandon` and `answer`. Notes may stop partway, even inside a guess, so you can check them as you solve.
 
 Take care with these:
 - A deduction with no `from` is trusted, so a citation that you forget is neither checked nor kept in the recap. Even a fact from a closed guess passes if you type it again with no `from`.
@@ -209,7 +209,7 @@ The grid:
 
 The proofs start after the parser and stop before the printing. They don't rule out a crash, since indexes and sizes are checked at run time. These are only tested:
 - turning text into settled givens and steps, with no line skipped, and checking that the indentation matches the guesses
-- refusing `not` on an end of a range, a cell that's off the grid, a value in brackets, an invisible character, or a keyword as a given
+- refusing `not` on an end of a range, a cell that's off the grid, a value in brackets, an invisible character, or a keyword as a label or a given
 - accepting a whole file that has no mistakes, and which mistakes are reported for one that has
 - handing the right step or cell to the proved code, whether that's the answer or what `--at`, `--line` or `--cell` asks for
 - the exit codes, and all that's printed: that `grid` draws each mark in its place, that a recap prints just the kept steps and reads back as valid notes, the guesses named after "assuming", and when `check` mentions empty cells

@@ -118,9 +118,18 @@ fn Parser.name(edit self, what: Str) -> Text {
   name
 }
 
+// Capitals don't excuse a keyword here, or `Guess: r1c1 = 1` would be a deduction.
+fn Parser.label_name(edit self) -> Text {
+  if @rest is [:word(word), ..] and keywords.any(keyword => word.equals_no_case_ascii(keyword)) {
+    fail SyntaxError { message: "`{word}` can't be a label, since it spells a keyword" }
+  }
+
+  @name("a label")
+}
+
 fn Parser.label(edit self) -> Text? {
   if @rest is not [_, :colon, ..] { return none }
-  label = @name("a label")
+  label = @label_name()
   @rest = @rest[1..]
   label
 }
@@ -181,5 +190,5 @@ fn Parser.citation(edit self) -> Citation {
 
 fn Parser.reference(edit self) -> Reference {
   is_negated = @eat(:word("not"))
-  Reference { label: @name("a label"), is_negated }
+  Reference { label: @label_name(), is_negated }
 }

@@ -39,10 +39,14 @@ test "a step prints as it's written" {
 
 // These are close to keywords, cells, comments or each other.
 const names: List<Text> = [
-  "a", "A", "1", "01", "★", "Not", "fromage", "r1c1", "/", "a/b", "..", "deduction", "to",
+  "a", "A", "1", "01", "★", "Guess2", "fromage", "r1c1", "/", "a/b", "..", "deduction", "to",
 ]
 
+const values: List<Text> = names + ["Not"]
+
 fn name_for(pick: u8) -> Text { names[pick % names.size] }
+
+fn value_for(pick: u8) -> Text { values[pick % values.size] }
 
 test "every mark and citation is read as it's typed, and printed back" (
   label: u8,
@@ -52,9 +56,9 @@ test "every mark and citation is read as it's typed, and printed back" (
   gap = each("", " ", " \t")
   var marks = List<Mark>(), typed_marks = List<Text>()
   for (row, column, relation, value) in written {
-    marks.push(Mark { cell: Cell { row, column }, relation, value: name_for(value) })
+    marks.push(Mark { cell: Cell { row, column }, relation, value: value_for(value) })
     sign = if relation == :equals { "=" } else { "!=" }
-    typed_marks.push("r{row}c{column}{gap}{sign}{gap}{name_for(value)}")
+    typed_marks.push("r{row}c{column}{gap}{sign}{gap}{value_for(value)}")
   }
 
   var citations = List<Citation>(), typed_citations = List<Text>()
@@ -80,7 +84,8 @@ test "every mark and citation is read as it's typed, and printed back" (
 
 test "a keyword can't be a label or a value" {
   word = each(".", "guess", "contradiction", "abandon", "answer", "from", "not")
-  expect problem("{word}: r1c1 = 1") == "`{word}` can't be a label"
+  reason = if word == "." { "" } else { ", since it spells a keyword" }
+  expect problem("{word}: r1c1 = 1") == "`{word}` can't be a label{reason}"
   expect problem("a: r1c1 = {word}") == "`{word}` can't be a value"
 }
 
@@ -106,7 +111,7 @@ test "a malformed step says what's wrong" {
   expect problem("a: r1c1 = from b") == "`from` can't be a value"
   expect problem("a: r1c1 = 1, r1c2") == "expected `=` or `!=` after r1c2"
   expect problem("a: r1c1 = 1 from b,") == "expected a label"
-  expect problem("not: r1c1 = 1") == "`not` can't be a label"
+  expect problem("not: r1c1 = 1") == "`not` can't be a label, since it spells a keyword"
   expect problem("a: r1c1 = 1 from b c").starts_with("expected a step such as")
   expect problem("a: words without quotes").starts_with("expected a step such as")
 }
@@ -115,7 +120,8 @@ test "a range has two ends, and each is a plain label" {
   expect problem("a: r1c1 = 1 from {each("not b to f", "b to not f", "not b to not b")}")
     == "`not` can't be on an end of a range; cite that guess by itself"
   expect problem("a: r1c1 = 1 from {each("b to", "b to, f", "to to")}") == "expected a label"
-  expect problem("a: r1c1 = 1 from b to answer") == "`answer` can't be a label"
+  expect problem("a: r1c1 = 1 from b to answer")
+    == "`answer` can't be a label, since it spells a keyword"
   expect problem("a: r1c1 = 1 from {each("to f", "b TO f", "b to d to f")}")
     .starts_with("expected a step such as")
 }
