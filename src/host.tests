@@ -34,7 +34,7 @@ pub data Move { action: Action, marks: Marks = [], picks: Picks, labels_ending: 
 // `support` has the positions of all the steps behind a fact, and its own.
 pub data Fact { name: Text, support: Set<Int>, marks: List<Pencil>, is_settled: Bool }
 
-pub data Sheet { guesses: List<Fact> = [], facts: List<Fact> = [] }
+pub data Sheet { guesses: List<Fact> = [], facts: List<Fact> = [], ruled_out: List<Fact> = [] }
 
 pub fn Sheet.marks(self) -> List<Pencil> { givens + @facts.flat_map(fact => copy fact.marks) }
 
@@ -45,6 +45,19 @@ pub fn Sheet.is_settled(self, mark: Pencil) -> Bool {
 pub fn Sheet.clashing_cells(self) -> List<Text> {
   marks = @marks()
   marks.filter(mark => marks.any(other => mark.clashes_with(other))).map(mark => mark.cell())
+}
+
+pub fn Sheet.holds(self, mark: Pencil) -> Bool {
+  in_cell = @marks().filter(other => other.cell() == mark.cell())
+  has_another_value = in_cell.any(other => other.fills and other.value != mark.value)
+  in_cell.has(mark) or (not mark.fills and has_another_value)
+}
+
+// Names the guesses of several marks that are ruled out, and yet hold in full.
+pub fn Sheet.revived_guesses(self) -> List<Text> {
+  @ruled_out
+    .filter(guess => guess.marks.size >= 2 and guess.marks.all(mark => @holds(mark)))
+    .map(guess => "{guess.name}")
 }
 
 // A filled cell needs its value. An empty or clashing one needs all of its marks.
@@ -174,6 +187,7 @@ pub fn Host.make(edit self, move: Move) {
       @write("{ending_label}contradiction{cited}")
       @discard_sheet()
       @learn("not {guess.name}", support.union(guess.support), opposite_of(guess))
+      @top.ruled_out.push(guess)
     }
     (:contradict | :abandon, some(_)) => {
       @write("{ending_label}abandon")
@@ -211,12 +225,13 @@ pub fn host_ready_to_answer(moves: [Move], picks: Picks) -> Host {
   host
 }
 
-// A lucky host closes guesses only until the grid has no clash. Any other closes them all.
+// A lucky host closes guesses only until the grid has no clash. Any other closes them all. Either
+// takes moves back for as long as the answer would have a guess that's ruled out.
 pub fn host_at_finish(moves: [Move], picks: Picks, is_lucky: Bool) -> Host {
-  if not is_lucky { return host_ready_to_answer(moves, picks) }
-  var host = host_after(moves)
+  var host = if is_lucky { host_after(moves) } else { host_ready_to_answer(moves, picks) }
   while not host.top.clashing_cells().is_empty() { host.make(Move { action: :contradict, picks }) }
-  host
+  if host.top.revived_guesses().is_empty() { return host }
+  host_at_finish(moves[..moves.size - 1], picks, is_lucky)
 }
 
 pub fn Host.notes_with_only(self, steps: Set<Int>) -> Text {

@@ -1,4 +1,4 @@
-import ./host as model { Move, host_after, host_ready_to_answer, label_of }
+import ./host as model { Move, host_after, host_at_finish, host_ready_to_answer, label_of }
 
 fn mistakes_in(text: Str) -> List<Text> {
   _ = Notebook.read(text) catch e {
@@ -375,6 +375,10 @@ fn broken_at(cell: Str) -> Text {
   "the marks in {cell} clash, so the grid at this answer is no solution"
 }
 
+fn revival_of(guess: Str) -> Text {
+  "guess {guess} was ruled out, but all its marks hold on the grid at this answer"
+}
+
 test "an answer inside a guess is refused for its grid's first clash" (
   moves: List<Move>,
   marks: model.Marks,
@@ -387,6 +391,8 @@ test "an answer inside a guess is refused for its grid's first clash" (
   found = mistakes_in(host.notes())
   if marked.top.clashing_cells().min() is some(cell) {
     expect found == ["{host.notes().lines().size}: {broken_at(cell)}"]
+  } else if marked.top.revived_guesses().first() is some(guess) {
+    expect found == ["{host.notes().lines().size}: {revival_of(guess)}"]
   } else {
     expect found == []
   }
@@ -409,6 +415,25 @@ test "a clash inside a closed guess doesn't spoil the answer, but one that its e
   expect mistakes(["g: guess r1c1 = 1", " h: guess r1c1 = 2", "  abandon", " answer"]) == []
   expect mistakes(["g: guess r1c1 = 1", " h: guess r1c1 = 1", "  contradiction from h", " answer"])
     == ["6: {broken_at("r1c1")}"]
+}
+
+test "an answer that repeats old guesses is refused just if one is still ruled out" (
+  moves: List<Move>,
+) {
+  var host = host_at_finish(moves, [], is_lucky: each(true, false))
+
+  // The answer adds each mark that was ever guessed, unless it holds already or would clash.
+  var sheet = copy host.top, marks = List<model.Pencil>()
+  for mark in moves.filter(move => move.action == :guess).flat_map(move => copy move.marks) {
+    if sheet.holds(mark) or sheet.marks().any(other => mark.clashes_with(other)) { continue }
+    marks.push(mark)
+    sheet.facts.push(model.Fact { name: "", support: Set(), marks: [mark], is_settled: false })
+  }
+
+  host.write("answer {model.content(marks)} from s0")
+  first = sheet.revived_guesses().first()
+  expect mistakes_in(host.notes())
+    == if first is some(guess) { ["{host.notes().lines().size}: {revival_of(guess)}"] } else { [] }
 }
 
 test "a mistake that stops the reading keeps the bad citations above it, and nothing else" {

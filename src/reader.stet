@@ -24,6 +24,9 @@ pub fn Notebook.read(text: Str) -> Notebook {
   claim if succeeds { result.cites_as_typed() }
   claim if succeeds { result.is_consistent(result.entries.size) }
   claim if succeeds { not result.has_broken_finish() }
+  claim if succeeds {
+    every guess: Size { not result.answer_revives(guess) }
+  }
 
   var reader = Reader {}
   for index, line in text.lines() {  // This drops one byte-order mark.
