@@ -14,10 +14,11 @@ Should a range be able to reach across a closed guess? `b to f` cites every step
 8. `check` counts as empty just the cells that the grid at a bare `answer` shows empty, whatever a closed guess wrote in them.
 9. The grid at an answer has no clash, even inside a guess.
 10. A recap keeps every step that a kept step's range cites.
+11. An accepted answer never has every mark of a guess that's still known to be ruled out.
 
 ## Other rules that a user would notice
 - `grid` and `recap` print nothing but the mistakes if the notes have any, even after the step that was asked for.
-- Every bad citation is reported, and so is one clash: the first outside every guess, or else the first in reading order on the grid at the answer. Any other mistake stops the reading at its line, and clashes aren't looked for then.
+- Every bad citation is reported, and so is one clash: the first outside every guess, or else the first in reading order on the grid at the answer. If there's no clash, the first ruled-out guess whose marks all hold at the answer is reported in its place. Any other mistake stops the reading at its line, and neither of those is looked for then.
 - A range's ends are checked as single citations are, and each bad one is reported. A backwards range is reported too, if both its labels are on earlier steps. `not` on an end stops the reading.
 - A range may run into guesses that are still open, and cites them too. If its ends are fine but it crosses closed guesses, it's one bad citation, which names the last of them to close.
 - Marks that clash outside every guess, with each other or with a given, are a mistake. Inside a guess they're allowed, unless they're still on the grid at the answer, whether or not it cites them.
@@ -26,7 +27,7 @@ Should a range be able to reach across a closed guess? `b to f` cites every step
 - A bare `answer` needs the first step that filled a cell, with any guess behind it, even if the recap keeps a later step that fills the same cell.
 - A contradiction needs `from`, and so does an answer with marks or words. `guess` and `abandon` take none, and neither ending takes marks.
 - A contradiction needn't cite its own guess. It still rules out that one alone.
-- A contradiction writes the opposite of its guess on the grid, if that guess had exactly one mark.
+- A contradiction writes the opposite of its guess on the grid, if that guess had exactly one mark. A mark that's typed twice counts as two.
 - A label on `contradiction` or `abandon` is only for `--at`, and can't be cited.
 - The lines of a block have the same indentation, which is their guess's followed by more spaces or tabs. Other steps have none.
 - Labels and values are compared exactly as they're typed, and only a cell's name ignores case. They can't contain spaces, `:`, `,`, `=`, `!`, `"` or `//`, and in a step they can't be `.`.

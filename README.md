@@ -153,6 +153,12 @@ The answer assumes every open guess, cited or not, and `grid` keeps its brackets
 
 A lucky finish finds a solution without showing that it's the only one. This puzzle has another, with r1c1 = 2.
 
+## An answer that you've ruled out
+Ruling out a guess of several marks writes nothing on the grid, since any one of them may be the wrong one. But an answer, inside guesses or outside, is refused if `not g` could be cited there and all of g's marks hold. Givens and the answer's own marks count, and `r1c1 != 1` also holds if the cell is filled with another value. Only the first such guess is reported, and only if there's no clash.
+
+    $ printf 'grid\n 1 .\ng: guess r1c1 != 2, r1c2 = 2\n contradiction from g\na: r1c2 = 2\nanswer\n' | whatif check -
+    standard input:6: guess g was ruled out, but all its marks hold on the grid at this answer
+
 ## A recap of a step or a cell
 Neither needs an answer, so you can use them as you solve. `--at` and `--line` choose a step as they do for `grid`. If each step is right by itself, the conclusion is true whenever the guesses after "assuming" are.
 
@@ -193,6 +199,7 @@ Citations:
 Notes that are accepted:
 - A step rests on just the citations that it lists. A bare `answer` rests on just the first known step to fill each cell that has no given.
 - No mark that's established outside every guess clashes with another such mark, or with a given. The grid at an answer inside guesses has no clash either.
+- No guess that's still ruled out at the answer has all its marks hold there, whether it has one or several. A guess that's only in words isn't checked.
 - If there's an answer, it's found, and no step follows it.
 - Suppose that each step is right, given what it cites and the guesses around it. Then the answer is true whenever the guesses that are open at it are, however wrong the others were. So is a recap's conclusion, whenever the guesses that are open after its last step are.
 
@@ -214,6 +221,6 @@ The proofs start after the parser and stop before the printing. They don't rule 
 - handing the right step or cell to the proved code, whether that's the answer or what `--at`, `--line` or `--cell` asks for
 - the exit codes, and all that's printed: that `grid` draws each mark in its place, that a recap prints just the kept steps and reads back as valid notes, the guesses named after "assuming", and when `check` mentions empty cells
 
-The checker, its count of empty cells, the printed grid and the three kinds of recap are compared with a plain model, src/host.tests, on generated notes. Those have up to six citations or ranges and four marks in a step, labels and values that differ only by case, clashes, and both kinds of answer, inside guesses and outside them. Each command is also run on notes of 300,000 steps, with and without a long range in each, and on guesses nested 2,000 deep, and `grid` on 100,000 citations inside 4,000 open guesses, each within a time limit.
+The checker, its count of empty cells, the printed grid and the three kinds of recap are compared with a plain model, src/host.tests, on generated notes. Those have up to six citations or ranges and four marks in a step, labels and values that differ only by case, clashes, answers that repeat old guesses, and both kinds of answer, inside guesses and outside them. Each command is also run on notes of 300,000 steps, with and without a long range in each, on 150,000 ruled-out guesses, and on guesses nested 2,000 deep, and `grid` on 100,000 citations inside 4,000 open guesses, each within a time limit.
 
 To read the code, start with the rules in src/reasoning.stet, and then src/reader.stet, which applies them to the text.

@@ -64,6 +64,27 @@ pub fn Grid.lacks(self, mark: Mark) -> Bool {
   }
 }
 
+// A cell that's filled differs from every other value, whether or not that's crossed out.
+pub spec fn Grid.implies(self, mark: Mark) -> Bool {
+  @shows(mark)
+    or (mark.relation == :differs and any other: Mark {
+      other.fills(mark.cell) and other.value != mark.value and @shows(other)
+    })
+}
+
+pub fn Grid.implies_all(self, marks: [Mark]) -> Bool {
+  claim result == every mark in marks { @implies(mark) }
+
+  for mark in marks {
+    values = @square(mark.cell).values
+    prove every value, _ in values { @shows(Mark { cell: mark.cell, relation: :equals, value }) }
+    is_displaced = mark.relation == :differs and values.any((value, _) => value != mark.value)
+    if @lacks(mark) and not is_displaced { return false }
+  }
+
+  true
+}
+
 pub spec fn Grid.is_filled(self, cell: Cell) -> Bool {
   any mark: Mark { mark.fills(cell) and @shows(mark) }
 }

@@ -183,7 +183,7 @@ test "an answer in any form has to be a line of the innermost block" {
 // A slip of indentation must never make a hypothesis look like a fact, or a fact like a hypothesis.
 test "a line that slips a level is refused" (moves: List<Move>) {
   set_time_limit(480s)
-  var host = host_ready_to_answer(moves, [])
+  var host = host_at_finish(moves, [], is_lucky: false)
   host.write("answer")
   for at, line in host.lines {
     var slipped = copy host
@@ -434,6 +434,45 @@ test "an answer that repeats old guesses is refused just if one is still ruled o
   first = sheet.revived_guesses().first()
   expect mistakes_in(host.notes())
     == if first is some(guess) { ["{host.notes().lines().size}: {revival_of(guess)}"] } else { [] }
+}
+
+fn mistakes_after_pair(steps: [Str]) -> List<Text> {
+  mistakes(["g: guess r1c1 = 1, r1c2 = 2", " contradiction from g"] + steps)
+}
+
+test "only the first guess that an answer revives is named, after any bad citations" {
+  expect mistakes_after_pair([
+    "f: guess r1c1 = 1, r1c3 = 3",
+    " contradiction from f",
+    "answer r1c1 = 1, r1c2 = 2 from z",
+  ]) == ["7: can't cite `z`: no earlier step has that label", "7: {revival_of("g")}"]
+}
+
+test "a revived guess gives way to any clash, and to a mistake that stops the reading" {
+  again = "r1c1 = 1, r1c2 = 2"
+  expect mistakes_after_pair(["h: guess {again}, r1c3 = 4", " answer"])
+    == ["6: {broken_at("r1c3")}"]
+  expect mistakes_after_pair(["a: {again}, r1c3 = 4", "answer"])
+    == ["5: r1c3 = 4 clashes with what's already in that cell, and no guess is open"]
+  expect mistakes_after_pair(["a: {again}", "answer", "answer"])
+    == ["7: no step can follow the answer"]
+}
+
+test "notes with no answer yet may repeat a guess that was ruled out" {
+  expect mistakes_after_pair(["h: {each("", "guess ")}r1c1 = 1, r1c2 = 2"]) == []
+}
+
+test "an answer revives a guess only by its marks, and only if a contradiction ended it" {
+  (guessed, ending, is_refused) = each(
+    (`r1c1 = 1, r1c3 != 1 "a remark"`, "contradiction from g", true),
+    ("r1c1 = 1, r1c1 = 1", "contradiction from g", true),
+    ("r1c1 = 1, r1c2 != 1", "contradiction from g", false),
+    ("r1c1 = 1, r1c3 != 3", "contradiction from g", false),
+    (`"in words"`, "contradiction from g", false),
+    ("r1c1 = 1, r1c3 != 1", "abandon", false),
+  )
+  expect mistakes(["t: guess r1c1 = 1", " g: guess {guessed}", "  {ending}", " answer"])
+    == if is_refused { ["6: {revival_of("g")}"] } else { [] }
 }
 
 test "a mistake that stops the reading keeps the bad citations above it, and nothing else" {

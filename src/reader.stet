@@ -45,13 +45,29 @@ pub fn Notebook.read(text: Str) -> Notebook {
     reader.mistakes.push(Mistake { line_number: 1, message: missing_grid })
   }
 
-  if (reader.notebook.first_settled_clash() else reader.notebook.clash_at_answer()) is some(clash) {
-    reader.mistakes.push(clash)
+  if reader.notebook.first_conflict() is some(conflict) {
+    reader.mistakes.push(conflict)
     reader.mistakes.sort_by(mistake => mistake.line_number)
   }
 
   if not reader.mistakes.is_empty() { fail Rejected { mistakes: reader.mistakes } }
   reader.notebook
+}
+
+fn Notebook.first_conflict(self) -> Mistake? {
+  claim if result is none {
+    every guess: Size { not @answer_revives(guess) }
+  }
+
+  prove every guess, entry in @entries {
+    if entry.statement.marks.size == 1 and @answer_revives(guess) {
+      @has_broken_finish() or not @is_consistent(@entries.size)
+    }
+  } by {
+    one_revived_mark_clashes(self, guess)
+  }
+
+  @first_settled_clash() else @clash_at_answer() else @revival_at_answer()
 }
 
 fn Reader.read_line(edit self, line_number: Int, line: Str) {

@@ -28,3 +28,72 @@ pub spec fn Notebook.answer_revives(self, guess: Size) -> Bool {
     and entry.statement.marks.size > 0
     and every mark in entry.statement.marks { @holds(mark, @entries.size) }
 }
+
+fn Notebook.revival_at_answer(self) -> Mistake? {
+  label = @guess_label(try @first_revived_guess())
+  message = "guess {label} was ruled out, but all its marks hold on the grid at this answer"
+  Mistake { line_number: @entries[@entries.size - 1].line_number, message }
+}
+
+// A guess of one mark isn't looked for, since its contradiction wrote the opposite, which clashes.
+fn Notebook.first_revived_guess(self) -> Size? {
+  claim if result is some(first) { @answer_revives(first) }
+  claim every guess, entry in @entries {
+    if entry.statement.marks.size >= 2 and @answer_revives(guess) {
+      result is some(first) and first <= guess
+    }
+  }
+
+  answer = try @answer()
+  guesses = @ruled_out_combinations(answer)
+  if guesses.is_empty() { return none }  // Most notes needn't be replayed again.
+  grid = @grid_after(answer + 1)
+  prove every mark: Mark { grid.implies(mark) == @holds(mark, @entries.size) }
+  for guess in guesses {
+    if grid.implies_all(@entries[guess].statement.marks) { return guess }
+  }
+
+  none
+}
+
+// Lists the guesses of several marks that are ruled out once the first `count` steps are made.
+fn Notebook.ruled_out_combinations(self, count: Size) -> List<Size> {
+  claim result.is_sorted()
+  claim every guess: Size {
+    result.has(guess)
+      == (@is_ruled_out(guess, count)
+        and @entries.get(guess) is some(entry)
+        and entry.statement.marks.size >= 2)
+  }
+
+  var guesses = List<Size>()
+  for guess, entry in @entries {
+    if entry.statement.marks.size >= 2
+        and @ending_by_guess.get(guess) is some(ending)
+        and @reasoning.steps[ending].kind == :contradiction
+        and @reasoning.is_known(ending, count) {
+      guesses.push(guess)
+    }
+  }
+
+  guesses
+}
+
+proof fn one_revived_mark_clashes(notebook: Notebook, guess: Size) {
+  require notebook.answer_revives(guess) and notebook.entries[guess].statement.marks.size == 1
+  claim notebook.has_broken_finish() or not notebook.is_consistent(notebook.entries.size)
+
+  count = notebook.entries.size
+  mark = notebook.entries[guess].statement.marks[0]
+  prove notebook.holds(mark, count)
+  prove notebook.knows(mark.negated(), count)
+  prove notebook.knows_clash_at(mark.cell, count)
+  if notebook.reasoning.steps[count - 1].assumptions.size == 0 {
+    prove notebook.settles(mark.negated(), count)
+    prove every other: Mark {
+      if notebook.knows(other, count) {
+        notebook.givens.shows(other) or notebook.settles(other, count)
+      }
+    }
+  }
+}

@@ -98,3 +98,19 @@ awk 'BEGIN {
 
 try_commands ranges 300,001 300,000
 try_recap ranges 150,000 --at s150000
+
+# 150,000 guesses of two marks, each ruled out, and then an answer that has the last of them.
+awk 'BEGIN {
+  print "grid\n 1 ."
+  for (i = 0; i < 150000; i++)
+    printf "g%d: guess r1c1 != 2, r1c2 = %d\n contradiction from g%d\n", i, i, i
+  print "answer r1c2 = x from not g0"
+}' > pairs
+
+try_commands pairs 300,001 3
+
+sed 's/= x/= 149999/' pairs > revived
+code=0
+whatif check revived 2> err || code=$?
+[ "$code" = 1 ]
+grep -q '^revived:300003: guess g149999 was ruled out' err
