@@ -510,6 +510,17 @@ test "a keyword with a capital and a colon isn't taken for a label" with scenari
   expect_slip(notes, line_number, "`{word}` can't be a label, since it spells a keyword")
 }
 
+test "a grid that's pasted with bars, underscores or no spaces is refused" with scenarios {
+  (notes, line_number, word) = each(
+    ("grid\n  1 . | . 4\n  . . | 2 .\na: r1c4 = 3\n", 2, "|"),
+    ("grid\n  1 _ _ 4\nanswer\n", 2, "_"),
+    ("grid\n  . . 2 .\n  1..4\nanswer\n", 3, "1..4"),
+    ("grid\n  [1..4]\nanswer\n", 2, "[1..4]"),
+  )
+  advice = "write a row such as `1 . . 4`, with no `|` or `_`, and a lone `.` for each empty cell"
+  expect_slip(notes, line_number, "`{word}` can't be a given: {advice}")
+}
+
 test "brackets and invisible characters pass where they do no harm" with scenarios {
   grid = "grid\n  [ . .\n"
   first = "[1]: r1c2 = ] \"not [3],\u{200b} from chat\""
