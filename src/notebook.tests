@@ -310,6 +310,20 @@ test "no kind of space makes the notes mean something else" (moves: List<Move>, 
   }
 }
 
+test "a pasted row is read as the puzzle's own cells, or is refused" (picks: List<u8?>) {
+  values: List<Str> = ["1", "0", "12", "x", "★", "-", "/", "12/7"]
+  cells: List<u8?> = [0, none] + picks
+  tidy = cells.map(cell => "{cell.map(pick => values[pick % values.size]) else "."}").join(" ")
+  puzzle = meaning_of("grid\n {tidy}")
+  expect puzzle is some((givens, _)) and givens.width() == cells.size
+
+  pasted = tidy
+    .replace(".", each(".", "_", "..", "__"))
+    .replace(" ", each(" ", "\t", "", "|", " | ", "| "))
+  meaning = meaning_of("grid\n {pasted}")
+  expect meaning is none or meaning == puzzle
+}
+
 // At any place in the notes, an invisible character is either named on its line or means nothing.
 fn try_invisible_characters(notes: Str, at: Size) {
   (before, after) = (notes[..at], notes[at..])
