@@ -2,7 +2,7 @@
 part reader, citations, replay, ruled_out, bare_answer, cell_history
 
 import ./grid { Certainty, Grid }
-import ./mark { Cell, Mark }
+import ./mark { Cell, Mark, Value }
 import ./reasoning {
   Kind, Reasoning, are_usable, ends_only_once, is_usable, only_an_ending_spoils, open_before,
 }

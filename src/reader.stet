@@ -98,13 +98,25 @@ fn read_row(edit grid: Grid, tokens: [Token]) {
     fail Problem("`{keyword}` is a keyword, so it can't be a given; is this an indented step?")
   }
 
-  givens = words.map(word => parse_value(word))
+  givens = words.map(word => parse_given(word))
   if not grid.fits_row(givens.size) {
     cells = givens.size.with_noun("cell", "cells")
     fail Problem("this row has {cells}, but the first has {grid.width()}")
   }
 
   grid.add_row(givens)
+}
+
+// Other formats draw boxes and empty cells with these, and they'd be misread as values.
+const grid_drawing = ascii_set("|_.")
+
+fn parse_given(word: Str) -> Value {
+  if word != "." and word.bytes.find_in(grid_drawing) is not none {
+    advice = "write a row such as `1 . . 4`, with no `|` or `_`, and a lone `.` for each empty cell"
+    fail Problem("`{word}` can't be a given: {advice}")
+  }
+
+  parse_value(word)
 }
 
 fn Reader.read_step(edit self, take entry: Entry) {
