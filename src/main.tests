@@ -521,6 +521,27 @@ test "a grid that's pasted with bars, underscores or no spaces is refused" with 
   expect_slip(notes, line_number, "`{word}` can't be a given: {advice}")
 }
 
+test "shorthand or a full stop in a mark's value is refused" with scenarios {
+  word = each("1/2", "1.", "[1/2]")
+  message = "`{word}` can't be a value: give each mark one value, with no `.` or `/` in it"
+  expect_slip("grid\n  . .\na: r1c1 != {word}\nb: r1c1 = 1\n", 3, message)
+}
+
+test "capitals, dots, slashes and bars pass where they do no harm" with scenarios {
+  notes = """
+    grid
+      0 Guess 12/7 . . .
+
+    Guess2: r1c4 = /, r1c5 != 1-3 "not 1/2."
+    1.2: r1c5 = |, r1c6 = Not from Guess2
+    answer
+    """
+  with_tool(() => {
+    expect run_command("recap -", input: "{notes}{each("", " // 1/2.")}\n")
+      == printed(["// Recap: 3 of 3 steps", notes])
+  })
+}
+
 test "brackets and invisible characters pass where they do no harm" with scenarios {
   grid = "grid\n  [ . .\n"
   first = "[1]: r1c2 = ] \"not [3],\u{200b} from chat\""
