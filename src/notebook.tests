@@ -324,6 +324,19 @@ test "a pasted row is read as the puzzle's own cells, or is refused" (picks: Lis
   expect meaning is none or meaning == puzzle
 }
 
+test "no value can be written once it's crossed out, whatever dots or slashes it has" (
+  first: u8,
+  others: List<u8>,
+  pick: u8,
+) {
+  values = ["{first}"] + others.map(value => "{value}")
+  in_full = ", r1c1 != "
+  expect mistakes(["a: r1c1 != {values.join(in_full)}"]) == []
+
+  crossed = values.join(each(in_full, "/", " / ", "/ ", ".", "..")) + each("", ".", " .", "/")
+  expect mistakes(["a: r1c1 != {crossed}", "b: r1c1 = {values[pick % values.size]}"]).size == 1
+}
+
 // At any place in the notes, an invisible character is either named on its line or means nothing.
 fn try_invisible_characters(notes: Str, at: Size) {
   (before, after) = (notes[..at], notes[at..])
