@@ -56,6 +56,7 @@ Take care with these:
 - Words after a guess's mark are a remark, so ruling out `guess r1c1 = 1 "and r1c2 is odd"` crosses the 1 out. To guess both a mark and words, write two nested guesses.
 - A bare `answer` needs no step that only crosses out, unless a step that it needs cites that one. For a puzzle that's solved by crossing out, write `answer from` and the steps that did it.
 - A given can't contain `|`, `_` or `.`, so the pasted rows `1 . | . 4`, `1 _ _ 4` and `1..4` are refused. Any other value is a given, even `0`, which some puzzles need. If your grid has `0` for an empty cell, change it to `.`.
+- A mark has one value, so write `r1c1 != 1, r1c1 != 2`. A value such as `1/2` or `1.` is refused there, as is any with `.` or `/` in it, apart from a lone `/`. Other shorthand, such as `12` or `1-3`, is one value, and doesn't cross out the 1.
 - Values that only look alike are different, so `r1c1 = é` doesn't clash with `r1c1 != é` if the accent is encoded in two ways. Four invisible characters are refused outside quotes and comments: U+00AD, U+200B, U+2060 and U+FEFF. Joiners and variation selectors are part of a value, since emoji and some scripts need them.
 
 ## Using it
@@ -217,7 +218,7 @@ The grid:
 
 The proofs start after the parser and stop before the printing. They don't rule out a crash, since indexes and sizes are checked at run time. These are only tested:
 - turning text into settled givens and steps, with no line skipped, and checking that the indentation matches the guesses
-- refusing `not` on an end of a range, a cell that's off the grid, a value in brackets, a given with `|`, `_` or `.` in it, an invisible character, or a keyword as a label or a given
+- refusing `not` on an end of a range, a cell that's off the grid, a value in brackets, a given with `|`, `_` or `.` in it, a mark's value with `.` or `/` in it, an invisible character, or a keyword as a label or a given
 - accepting a whole file that has no mistakes, and which mistakes are reported for one that has
 - handing the right step or cell to the proved code, whether that's the answer or what `--at`, `--line` or `--cell` asks for
 - the exit codes, and all that's printed: that `grid` draws each mark in its place, that a recap prints just the kept steps and reads back as valid notes, the guesses named after "assuming", and when `check` mentions empty cells

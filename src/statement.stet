@@ -160,7 +160,18 @@ fn Parser.mark(edit self) -> Mark {
     fail SyntaxError { message: "expected `=` or `!=` after {name}" }
   }
 
-  Mark { cell, relation, value: parse_value(@name("a value")) }
+  Mark { cell, relation, value: @value() }
+}
+
+// Otherwise `r1c1 != 1/2` and `r1c1 != 1.` would seem to cross the 1 out.
+fn Parser.value(edit self) -> Value {
+  if @rest is [:word(word), ..] and word != "/" and (word.has('.') or word.has('/')) {
+    fail SyntaxError {
+      message: "`{word}` can't be a value: give each mark one value, with no `.` or `/` in it",
+    }
+  }
+
+  parse_value(@name("a value"))
 }
 
 fn Parser.words(edit self) -> Text? {

@@ -42,7 +42,9 @@ const names: List<Text> = [
   "a", "A", "1", "01", "★", "Guess2", "fromage", "r1c1", "/", "a/b", "..", "deduction", "to",
 ]
 
-const values: List<Text> = names + ["Not"]
+const values: List<Text> = [
+  "a", "A", "1", "01", "★", "Not", "fromage", "r1c1", "/", "1-3", "|", "_", "deduction", "to",
+]
 
 fn name_for(pick: u8) -> Text { names[pick % names.size] }
 
@@ -83,9 +85,8 @@ test "every mark and citation is read as it's typed, and printed back" (
 }
 
 test "a keyword can't be a label or a value" {
-  word = each(".", "guess", "contradiction", "abandon", "answer", "from", "not")
-  reason = if word == "." { "" } else { ", since it spells a keyword" }
-  expect problem("{word}: r1c1 = 1") == "`{word}` can't be a label{reason}"
+  word = each("guess", "contradiction", "abandon", "answer", "from", "not")
+  expect problem("{word}: r1c1 = 1") == "`{word}` can't be a label, since it spells a keyword"
   expect problem("a: r1c1 = {word}") == "`{word}` can't be a value"
 }
 
@@ -104,10 +105,17 @@ test "no mix of capitals makes a keyword a label, though it makes one a value" (
   expect (problem("a: r1c1 = {word}") == "accepted") == (word != keyword)
 }
 
+test "no mark's value has a dot or a slash, in any kind of step" {
+  word = each(".", "..", ".5", "1.5", "a/b", "/1", "1/")
+  lead = each("a: r1c1 =", "a: r1c1 = 1, r1c2 !=", "g: guess r1c1 =", "answer r1c1 =")
+  expect problem("{lead} {word}")
+    == "`{word}` can't be a value: give each mark one value, with no `.` or `/` in it"
+}
+
 test "a malformed step says what's wrong" {
   expect problem("a: r1 = 3") == "`r1` isn't a cell, such as r1c2"
   expect problem("a: r1c1 =") == "expected a value"
-  expect problem("a: r1c1 = .") == "`.` can't be a value"
+  expect problem(".: r1c1 = 1") == "`.` can't be a label"
   expect problem("a: r1c1 = from b") == "`from` can't be a value"
   expect problem("a: r1c1 = 1, r1c2") == "expected `=` or `!=` after r1c2"
   expect problem("a: r1c1 = 1 from b,") == "expected a label"
