@@ -552,6 +552,16 @@ test "brackets and invisible characters pass where they do no harm" with scenari
   })
 }
 
+const not_utf8 = "this line isn't UTF-8 text; save the notes as UTF-8"
+
+test "a Latin-1 letter is a mistake on its line, even in a comment" with scenarios {
+  input = concat(["grid\n  . .\n// caf", [u8(0xe9)], "\n"])
+  with_tool(() => {
+    expect run_command("{each("check", "grid", "recap")} -", input: input)
+      == refused(1, ["standard input:3: {not_utf8}"])
+  })
+}
+
 test "input that can't be read, and a wrong command line" with scenarios {
   with_tool(() => {
     write_file("binary", [u8(0xff)])
