@@ -12,6 +12,8 @@ Build it with `stet build`, which writes tmp/main, and put that on your PATH as 
 
 FILE may be `-` for standard input. The exit code is 1 if the notes have mistakes, 2 if the file, step, cell or answer that you asked for isn't there, if the step to recap is an `abandon` or if the command line is wrong, and 3 if output was lost. A closed pipe, as with `| head`, ends it quietly with 141.
 
+Notes have to be UTF-8. If they aren't, the first line that isn't is reported as their only mistake.
+
 ## Writing notes
 This is examples/sudoku.txt:
 
@@ -217,6 +219,7 @@ The grid:
 - The count of empty cells at a bare `answer` is of those that have no given, and that no known step filled. So an open guess can fill a cell, but what was written inside a closed one can't.
 
 The proofs start after the parser and stop before the printing. They don't rule out a crash, since indexes and sizes are checked at run time. These are only tested:
+- finding the first line that isn't UTF-8
 - turning text into settled givens and steps, with no line skipped, and checking that the indentation matches the guesses
 - refusing `not` on an end of a range, a cell that's off the grid, a value in brackets, a given with `|`, `_` or `.` in it, a mark's value with `.` or `/` in it, an invisible character, or a keyword as a label or a given
 - accepting a whole file that has no mistakes, and which mistakes are reported for one that has

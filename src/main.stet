@@ -5,7 +5,7 @@ import printf
 import system
 import ./drawing { draw }
 import ./mark { Cell }
-import ./notebook { Mistake, Notebook }
+import ./notebook { Mistake, Notebook, decode }
 import ./recap { recap_answer, recap_cell, recap_step }
 import ./summary { summarize }
 
@@ -98,13 +98,12 @@ fn Command.output(self, notebook: Notebook) -> Text {
   }
 }
 
-data Source { name: Text, text: Text }
+data Source { name: Text, bytes: List<u8> }
 
 fn read_source(path: Path?) -> Source {
   reader = io.reader_or_stdin(path)
   name = copy reader.name
-  text = reader.read_all().into_text() else fail io.Error { path: name, reason: :not_utf8 }
-  Source { name, text }
+  Source { name, bytes: reader.read_all() }
 }
 
 fn report_error(exit_code: u8, message: Str) -> u8 {
@@ -124,7 +123,10 @@ fn report_mistakes(file_name: Str, mistakes: [Mistake]) -> u8 {
 fn main() -> u8 {
   command = cli.read<Command>("whatif") catch e { return cli.report(e) }
   source = read_source(command.path()) catch e { return report_error(exit_bad_request, "{e}") }
-  notebook = Notebook.read(source.text) catch e { return report_mistakes(source.name, e.mistakes) }
+  notebook = Notebook.read(decode(source.bytes)) catch e {
+    return report_mistakes(source.name, e.mistakes)
+  }
+
   output = command.output(notebook) catch e { return report_error(exit_bad_request, e.message) }
   io.with_stdout(print => print(output)) catch e {
     return report_error(exit_output_lost, "the output is incomplete: {e}")

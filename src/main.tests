@@ -601,7 +601,7 @@ test "only the first line that isn't UTF-8 is reported, whatever is around it" (
 test "input that can't be read, and a wrong command line" with scenarios {
   with_tool(() => {
     write_file("binary", [u8(0xff)])
-    expect run_command("check binary") == refused(2, [`whatif: "binary": it isn't UTF-8 text`])
+    expect run_command("check binary") == refused(1, ["binary:1: {not_utf8}"])
     expect run_command("check x") == refused(2, [`whatif: "x": no such file or folder`])
     expect run_command("check").exit_code == 2
     expect run_command("--help").stdout.contains("usage")

@@ -18,6 +18,15 @@ type Reader {
 }
   claim if @mistakes.is_empty() { @notebook.cites_as_typed() }
 
+// Notes that aren't UTF-8 aren't read at all, so their first such line is their only mistake.
+pub fn decode(bytes: [u8]) -> Str {
+  if bytes.utf8() is some(text) { return text }
+  index = bytes.split('\n').list().find_where(line => line.utf8() is none)
+    else panic("lines that are each UTF-8 are UTF-8 together")
+  message = "this line isn't UTF-8 text; save the notes as UTF-8"
+  fail Rejected { mistakes: [Mistake { line_number: index + 1, message }] }
+}
+
 // Reading goes on after a bad citation, so that they're all reported at once. Any other mistake
 // ends it, since the lines that follow would be judged on a misreading.
 pub fn Notebook.read(text: Str) -> Notebook {
