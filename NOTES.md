@@ -1,8 +1,5 @@
 # Notes
 
-## Open question
-Should a range be able to reach across a closed guess? `b to f` cites every step from b through f, but rule 1 forbids citing those inside a closed guess. Rule 1 wins, so such a range is a bad citation, even if both ends are fine. It could instead skip the block, and perhaps cite `not g`, but then a deduction that leaned on a fact in that block would pass unnoticed.
-
 ## Rules that must always hold
 1. I can't cite a fact from inside a guess that's closed, or a step that I haven't written yet, whether by its label or within a range.
 2. A contradiction rules out my innermost guess, and no other.
@@ -23,7 +20,7 @@ Should a range be able to reach across a closed guess? `b to f` cites every step
 - A range may run into guesses that are still open, and cites them too. If its ends are fine but it crosses closed guesses, it's one bad citation, which names the last of them to close.
 - Marks that clash outside every guess, with each other or with a given, are a mistake. Inside a guess they're allowed, unless they're still on the grid at the answer, whether or not it cites them.
 - Leaving a block without `contradiction` or `abandon` is a mistake, since a slip of indentation would otherwise turn a hypothesis into a fact.
-- An answer is a line of the innermost open block, if there is one. It closes nothing, and assumes every open guess, cited or not. If it's indented less than that block's lines, the message adds that it can be indented to finish there.
+- An answer is a line of the innermost open block, if there is one. It closes nothing, and assumes every open guess, cited or not. If it's indented less than that block's lines, the message adds that it can be indented to finish there, though that isn't promised where their tabs and spaces differ.
 - A bare `answer` needs the first step that filled a cell, with any guess behind it, even if the recap keeps a later step that fills the same cell.
 - A contradiction needs `from`, and so does an answer with marks or words. `guess` and `abandon` take none, and neither ending takes marks.
 - A contradiction needn't cite its own guess. It still rules out that one alone.

@@ -55,6 +55,7 @@ A label is any word or number, and is used once. It can't be one of the keywords
 
 Take care with these:
 - A deduction with no `from` is trusted, so a citation that you forget is neither checked nor kept in the recap. Even a fact from a closed guess passes if you type it again with no `from`.
+- If you forget an inner `guess` line, its contradiction can rule out the outer guess. That passes when the forgotten line was the first of its block and nothing cites it, since the deeper lines then look like the outer guess's own.
 - Words after a guess's mark are a remark, so ruling out `guess r1c1 = 1 "and r1c2 is odd"` crosses the 1 out. To guess both a mark and words, write two nested guesses.
 - A bare `answer` needs no step that only crosses out, unless a step that it needs cites that one. For a puzzle that's solved by crossing out, write `answer from` and the steps that did it.
 - A given can't contain `|`, `_` or `.`, so the pasted rows `1 . | . 4`, `1 _ _ 4` and `1..4` are refused. Any other value is a given, even `0`, which some puzzles need. If your grid has `0` for an empty cell, change it to `.`.
