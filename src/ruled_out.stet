@@ -35,7 +35,7 @@ fn Notebook.revival_at_answer(self) -> Mistake? {
   Mistake { line_number: @entries[@entries.size - 1].line_number, message }
 }
 
-// A guess of one mark isn't looked for, since its contradiction wrote the opposite, which clashes.
+// A guess of one mark is left to the search for clashes.
 fn Notebook.first_revived_guess(self) -> Size? {
   claim if result is some(first) { @answer_revives(first) }
   claim every guess, entry in @entries {
@@ -79,6 +79,7 @@ fn Notebook.ruled_out_combinations(self, count: Size) -> List<Size> {
   guesses
 }
 
+// Ruling out a guess of one mark writes its opposite, so an answer that revives it has a clash.
 proof fn one_revived_mark_clashes(notebook: Notebook, guess: Size) {
   require notebook.answer_revives(guess) and notebook.entries[guess].statement.marks.size == 1
   claim notebook.has_broken_finish() or not notebook.is_consistent(notebook.entries.size)
@@ -87,7 +88,6 @@ proof fn one_revived_mark_clashes(notebook: Notebook, guess: Size) {
   mark = notebook.entries[guess].statement.marks[0]
   prove notebook.holds(mark, count)
   prove notebook.knows(mark.negated(), count)
-  prove notebook.knows_clash_at(mark.cell, count)
   if notebook.reasoning.steps[count - 1].assumptions.size == 0 {
     prove notebook.settles(mark.negated(), count)
     prove every other: Mark {
