@@ -57,6 +57,18 @@ test "check sums up sound notes, finished or not" with scenarios {
   })
 }
 
+test "check names just the open guesses, in a file with tabs and CR LF" with scenarios {
+  notes = "grid\r\n\t. . .\r\ng: guess r1c1 = 1\r\n\tt: guess r1c2 = 3\r\n\t\tabandon\r\n"
+    + "\th: guess \"r1c2 is even\"\r\n"
+  with_tool(() => {
+    write_file("notes.txt", notes)
+    expect run_command("check notes.txt") == printed([
+      "OK: 4 steps, 0 guesses ruled out, 1 abandoned.",
+      "No answer yet. Still open: g, h.",
+    ])
+  })
+}
+
 test "check says how many cells a bare answer leaves empty" with scenarios {
   abandoned = "grid\n  1 .\n  . .\na: r1c2 = 2, r2c2 != 2\ng: guess r2c1 = 2\n  abandon\nanswer\n"
   ruled_out = "grid\n  1 . .\ng: guess r1c2 != 2\n  b: r1c3 = 2 from g\n  contradiction from b\n"
@@ -122,6 +134,60 @@ test "grid lists clashes and what's crossed out, and lines up wide characters" w
       "Clashes:",
       "  r1c2 = [x]",
       "  r1c2 != x",
+    ])
+  })
+}
+
+test "grid leaves out what's crossed out of a filled cell, unless that clashes" with scenarios {
+  input = """
+    grid
+      1 . .
+      . . 2
+    a: r1c2 != 1, r2c1 != 2
+    g: guess r1c2 = 1
+      b: r2c1 != 3, r1c3 = 3, r1c3 != 1 from g
+    """
+  with_tool(() => {
+    expect run_command("grid -", input: "{input}\n") == printed([
+      "After line 6: b: r2c1 != 3, r1c3 = 3, r1c3 != 1 from g",
+      "Assuming g: r1c2 = 1",
+      "",
+      "    c1  c2  c3",
+      "r1   1   !  [3]",
+      "r2   .   .   2",
+      "",
+      "Crossed out:",
+      "  r2c1 != 2, [3]",
+      "",
+      "Clashes:",
+      "  r1c2 = [1]",
+      "  r1c2 != 1",
+    ])
+  })
+}
+
+test "grid crosses out a guess of one mark, but not one whose mark is typed twice" with scenarios {
+  input = """
+    grid
+      . . .
+    t: guess r1c3 = 3, r1c3 = 3
+      contradiction from t
+    g: guess r1c1 = 1
+      h: guess r1c2 = 2
+        a: r1c3 = 2 from h
+        x: contradiction from g, a
+      abandon
+    """
+  with_tool(() => {
+    expect run_command("grid - --at x", input: "{input}\n") == printed([
+      "After line 8: x: contradiction from g, a",
+      "Assuming g: r1c1 = 1",
+      "",
+      "    c1  c2  c3",
+      "r1  [1]  .   .",
+      "",
+      "Crossed out:",
+      "  r1c2 != [2]",
     ])
   })
 }
@@ -409,6 +475,17 @@ test "recap explains a cell, with no answer needed" with scenarios {
   })
 }
 
+test "a clashing cell's recap has the first step to make each mark, and no later guess"
+    with scenarios {
+  (grid, first) = ("grid\n  . . .\n", "a: r1c2 != 1")
+  guess = "g: guess r1c1 = 2\n  d: r1c2 = 1 from g"
+  input = "{grid}{first}\nb: r1c3 = 3\nc: r1c2 != 1 from b\n{guess}\n  h: guess r1c3 != 2\n"
+  with_tool(() => {
+    expect run_command("recap - --cell r1c2", input: input)
+      == printed(["// Recap of r1c2: 3 of 6 steps, assuming g", grid, first, guess])
+  })
+}
+
 test "a given needs no step, and nor does a cell that has no marks yet" with scenarios {
   (cell, stop) =
     each(("r1c5", " --line 5"), ("r1c5", " --line 1"), ("r1c5", " --at x"), ("r1c1", ""))
@@ -441,7 +518,7 @@ test "recap refuses a name that's no cell of the grid" with scenarios {
 
 test "recap needs an answer" with scenarios {
   with_tool(() => {
-    expect run_command("recap -", input: unfinished)
+    expect run_command("recap -", input: each(unfinished, "grid\n  . .\na: r1c1 = 1\n"))
       == refused(2, ["whatif: there's no `answer` to recap yet"])
   })
 }
@@ -456,6 +533,42 @@ test "notes with mistakes get only a list of them" with scenarios {
         "bad:19: can't cite `d`: it holds only inside guess g, which closed on line 18",
         "bad:19: can't cite `not t`: that guess was abandoned on line 12, which proves nothing",
       ])
+  })
+}
+
+test "every command refuses a fact from a closed guess, or `not` on an abandoned one"
+    with scenarios {
+  guess = "grid\n  . .\ng: guess r1c1 = 1\n"
+  (input, mistake) = each(
+    (
+      "{guess}  a: r1c2 = 2 from g\n  contradiction from a\nb: r1c1 = 2 from a\n",
+      "6: can't cite `a`: it holds only inside guess g, which closed on line 5",
+    ),
+    (
+      "{guess}  abandon\nanswer r1c1 = 2 from not g\n",
+      "5: can't cite `not g`: that guess was abandoned on line 4, which proves nothing",
+    ),
+  )
+  with_tool(() => {
+    expect run_command("{each("check", "grid", "recap")} -", input: input)
+      == refused(1, ["standard input:{mistake}"])
+  })
+}
+
+test "every command refuses a range across a closed guess" with scenarios {
+  input = """
+    grid
+      . . .
+    a: r1c3 = 3
+    g: guess r1c1 = 1
+      contradiction from g
+    b: r1c1 = 2 from not g
+    answer r1c2 = 1 from a to b
+    """
+  with_tool(() => {
+    expect run_command("{each("check", "grid", "recap")} -", input: "{input}\n") == refused(1, [
+      "standard input:7: can't cite `a to b`: it includes guess g, which closed on line 5",
+    ])
   })
 }
 
