@@ -25,13 +25,13 @@ pub fn Grid.width(self) -> Size {
 
 pub fn Grid.fits_row(self, width: Size) -> Bool { @rows.is_empty() or width == @width() }
 
-// Adds a row of givens, in which "." is an empty cell.
-pub fn Grid.add_row(edit self, givens: [Value]) {
+// Adds a row of givens, with none for each empty cell.
+pub fn Grid.add_row(edit self, givens: [Value?]) {
   require @fits_row(givens.size)
 
   @rows.push(givens.map(given => {
     var square = Square {}
-    if given != "." { square.values[given] = :settled }
+    if given is some(value) { square.values[value] = :settled }
     square
   }))
 }

@@ -2,13 +2,14 @@
 part reader, citations, replay, ruled_out, bare_answer, cell_history
 
 import ./grid { Certainty, Grid }
-import ./mark { Cell, Mark, Value }
+import ./mark { Cell, Mark }
 import ./reasoning {
   Kind, Reasoning, are_usable, ends_only_once, is_usable, only_an_ending_spoils, open_before,
 }
 import ./run { Run, covers }
-import ./statement { Citation, Reference, Statement, keywords, parse_value }
+import ./statement { Citation, Reference, Statement }
 import ./tokens { SyntaxError, Token, blank, tokenize }
+import ./words { parse_givens }
 
 pub data Entry { line_number: Int, indent: Text, statement: Statement }
 

@@ -249,7 +249,7 @@ test "a keyword can't be a given, if it's spelled exactly so" {
   word = each("guess", "contradiction", "abandon", "answer", "from", "not")
   refusal = "`{word}` is a keyword, so it can't be a given; is this an indented step?"
   expect mistakes_in("grid\n {word}") == ["2: {refusal}"]
-  expect mistakes([each(" 1 . {word}", " {word} 1")]) == ["3: {refusal}"]
+  expect mistakes([each(" 1 . {word}", " {word} 1", " _ [1] {word}")]) == ["3: {refusal}"]
   expect mistakes([" {word.upper_ascii()} {word}s deduction", " grid . ."]) == []
 }
 

@@ -96,36 +96,13 @@ fn Reader.read_line(edit self, line_number: Int, line: Str) {
 }
 
 fn read_row(edit grid: Grid, tokens: [Token]) {
-  var words = List<Str>()
-  for token in tokens {
-    :word(word) = token else fail Problem("expected a row of the grid, such as `1 . . 4`")
-    words.push(word)
-  }
-
-  // A step with no label has nothing but its keywords to tell it from a row.
-  if words.first_where(word => keywords.has(word)) is some(keyword) {
-    fail Problem("`{keyword}` is a keyword, so it can't be a given; is this an indented step?")
-  }
-
-  givens = words.map(word => parse_given(word))
+  givens = parse_givens(tokens)
   if not grid.fits_row(givens.size) {
     cells = givens.size.with_noun("cell", "cells")
     fail Problem("this row has {cells}, but the first has {grid.width()}")
   }
 
   grid.add_row(givens)
-}
-
-// Other formats draw boxes and empty cells with these, and they'd be misread as values.
-const grid_drawing = ascii_set("|_.")
-
-fn parse_given(word: Str) -> Value {
-  if word != "." and word.bytes.find_in(grid_drawing) is not none {
-    advice = "write a row such as `1 . . 4`, with no `|` or `_`, and a lone `.` for each empty cell"
-    fail Problem("`{word}` can't be a given: {advice}")
-  }
-
-  parse_value(word)
 }
 
 fn Reader.read_step(edit self, take entry: Entry) {

@@ -1,9 +1,10 @@
 // One step as the host types it:
 //
 //     [LABEL:] [guess | contradiction | abandon | answer] [MARK, ...] ["WORDS"] [from CITATION, ...]
-import ./mark { Cell, Mark, Relation, Value }
+import ./mark { Mark, Relation }
 import ./reasoning { Kind }
 import ./tokens { SyntaxError, Token }
+import ./words { parse_cell, parse_label, parse_mark_value }
 
 // `not g`, which is negated, refers to the fact that the guess g was ruled out.
 pub data Reference { label: Text, is_negated: Bool }
@@ -18,8 +19,6 @@ pub data Statement {
   words: Text?,
   citations: List<Citation>,
 }
-
-pub const keywords: List<Text> = ["guess", "contradiction", "abandon", "answer", "from", "not"]
 
 pub fn Statement.parse(tokens: [Token]) -> Statement {
   var parser = Parser { rest: tokens }
@@ -37,12 +36,6 @@ pub fn Statement.parse(tokens: [Token]) -> Statement {
 
   if statement.shape_problem() is some(message) { fail SyntaxError { message } }
   statement
-}
-
-pub fn parse_value(word: Str) -> Value {
-  Value.of(word) else fail SyntaxError {
-    message: "`{word}` can't be a value: leave out the brackets, which `grid` adds inside a guess",
-  }
 }
 
 // A bare `answer` means the grid as it's filled in.
@@ -110,26 +103,16 @@ fn Parser.eat(edit self, token: Token) -> Bool {
   true
 }
 
-// Reads a label or a value.
-fn Parser.name(edit self, what: Str) -> Text {
-  [:word(name), ..] = @rest else fail SyntaxError { message: "expected {what}" }
-  if keywords.has(name) or name == "." { fail SyntaxError { message: "`{name}` can't be {what}" } }
+// Takes any word. It's for words.stet to say whether that one can be what's expected.
+fn Parser.next_word(edit self, expected: Str) -> Str {
+  [:word(word), ..] = @rest else fail SyntaxError { message: "expected {expected}" }
   @rest = @rest[1..]
-  name
-}
-
-// Capitals don't excuse a keyword here, or `Guess: r1c1 = 1` would be a deduction.
-fn Parser.label_name(edit self) -> Text {
-  if @rest is [:word(word), ..] and keywords.any(keyword => word.equals_no_case_ascii(keyword)) {
-    fail SyntaxError { message: "`{word}` can't be a label, since it spells a keyword" }
-  }
-
-  @name("a label")
+  word
 }
 
 fn Parser.label(edit self) -> Text? {
   if @rest is not [_, :colon, ..] { return none }
-  label = @label_name()
+  label = parse_label(@next_word("a label"))
   @rest = @rest[1..]
   label
 }
@@ -150,8 +133,8 @@ fn Parser.marks(edit self) -> List<Mark> {
 }
 
 fn Parser.mark(edit self) -> Mark {
-  name = @name("a cell")
-  cell = Cell.parse(name) else fail SyntaxError { message: "`{name}` isn't a cell, such as r1c2" }
+  name = @next_word("a cell")
+  cell = parse_cell(name)
   relation: Relation = if @eat(:equals) {
     :equals
   } else if @eat(:differs) {
@@ -160,18 +143,7 @@ fn Parser.mark(edit self) -> Mark {
     fail SyntaxError { message: "expected `=` or `!=` after {name}" }
   }
 
-  Mark { cell, relation, value: @value() }
-}
-
-// Otherwise `r1c1 != 1/2` and `r1c1 != 1.` would seem to cross the 1 out.
-fn Parser.value(edit self) -> Value {
-  if @rest is [:word(word), ..] and word != "/" and (word.has('.') or word.has('/')) {
-    fail SyntaxError {
-      message: "`{word}` can't be a value: give each mark one value, with no `.` or `/` in it",
-    }
-  }
-
-  parse_value(@name("a value"))
+  Mark { cell, relation, value: parse_mark_value(@next_word("a value")) }
 }
 
 fn Parser.words(edit self) -> Text? {
@@ -201,5 +173,5 @@ fn Parser.citation(edit self) -> Citation {
 
 fn Parser.reference(edit self) -> Reference {
   is_negated = @eat(:word("not"))
-  Reference { label: @label_name(), is_negated }
+  Reference { label: parse_label(@next_word("a label")), is_negated }
 }

@@ -11,7 +11,7 @@ test "each part of a step is read" {
   expect parse(`12:R1C2!=x"why"from a,not g,b  to f // a comment`) == Statement {
     label: "12",
     kind: :deduction,
-    marks: [Mark { cell: Cell { row: 1, column: 2 }, relation: :differs, value: "x" }],
+    marks: [Mark { cell: mark.Cell { row: 1, column: 2 }, relation: :differs, value: "x" }],
     words: "why",
     citations: [
       :single(Reference { label: "a", is_negated: false }),
@@ -58,7 +58,7 @@ test "every mark and citation is read as it's typed, and printed back" (
   gap = each("", " ", " \t")
   var marks = List<Mark>(), typed_marks = List<Text>()
   for (row, column, relation, value) in written {
-    marks.push(Mark { cell: Cell { row, column }, relation, value: value_for(value) })
+    marks.push(Mark { cell: mark.Cell { row, column }, relation, value: value_for(value) })
     sign = if relation == :equals { "=" } else { "!=" }
     typed_marks.push("r{row}c{column}{gap}{sign}{gap}{value_for(value)}")
   }
@@ -88,6 +88,12 @@ test "a keyword can't be a label or a value" {
   word = each("guess", "contradiction", "abandon", "answer", "from", "not")
   expect problem("{word}: r1c1 = 1") == "`{word}` can't be a label, since it spells a keyword"
   expect problem("a: r1c1 = {word}") == "`{word}` can't be a value"
+}
+
+test "a keyword or a lone dot can't be a cell" {
+  word = each("guess", "from", "not", ".")
+  expect problem("a: r1c1 = 1, {word} = 2") == "`{word}` can't be a cell"
+  expect problem("a: r1c1 = 1, Not = 2") == "`Not` isn't a cell, such as r1c2"
 }
 
 test "no mix of capitals makes a keyword a label, though it makes one a value" (capitals: u16) {
