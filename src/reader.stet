@@ -63,22 +63,6 @@ pub fn Notebook.read(text: Str) -> Notebook {
   reader.notebook
 }
 
-fn Notebook.first_conflict(self) -> Mistake? {
-  claim if result is none {
-    every guess: Size { not @answer_revives(guess) }
-  }
-
-  prove every guess, entry in @entries {
-    if entry.statement.marks.size == 1 and @answer_revives(guess) {
-      @has_broken_finish() or not @is_consistent(@entries.size)
-    }
-  } by {
-    one_revived_mark_clashes(self, guess)
-  }
-
-  @first_settled_clash() else @clash_at_answer() else @revival_at_answer()
-}
-
 fn Reader.read_line(edit self, line_number: Int, line: Str) {
   tokens = tokenize(line)
   if tokens.is_empty() { return }

@@ -81,80 +81,3 @@ fn Notebook.marks_of(self, step: Size) -> List<Mark> {
   [guessed] = @entries[@guess_ended_by(step)].statement.marks else return []
   [guessed.negated()]
 }
-
-// One of the first `count` steps states the mark, and rests on no guess.
-pub spec fn Notebook.settles(self, mark: Mark, count: Int) -> Bool {
-  any step, made in @reasoning.steps {
-    step < count and made.assumptions.size == 0 and @states(step, mark)
-  }
-}
-
-// No mark that those steps settle clashes with another, or with a given.
-pub spec fn Notebook.is_consistent(self, count: Int) -> Bool {
-  every mark: Mark {
-    every other: Mark {
-      if @settles(mark, count) and (@givens.shows(other) or @settles(other, count)) {
-        not mark.clashes_with(other)
-      }
-    }
-  }
-}
-
-// Inside a guess, a clash is how a contradiction shows. Outside them all, it's a slip. Only the
-// first is reported, since the rest may follow from it.
-fn Notebook.first_settled_clash(self) -> Mistake? {
-  claim if result is none { @is_consistent(@entries.size) }
-
-  var grid = copy @givens
-  for step, entry in @entries {
-    invariant every mark: Mark {
-      grid.shows(mark) == (@givens.shows(mark) or @settles(mark, step))
-    }
-
-    invariant @is_consistent(step)
-
-    if @certainty_of(step) == :tentative { continue }
-    marks = @marks_of(step)
-    for at, mark in marks {
-      invariant every shown: Mark {
-        grid.shows(shown)
-          == (@givens.shows(shown) or @settles(shown, step) or marks[..at].has(shown))
-      }
-
-      invariant every made: Mark {
-        every other: Mark {
-          if (@settles(made, step) or marks[..at].has(made)) and grid.shows(other) {
-            not made.clashes_with(other)
-          }
-        }
-      }
-
-      grid.write(mark, :settled)
-      if grid.has_clash_at(mark.cell) {
-        message = "{mark} clashes with what's already in that cell, and no guess is open"
-        return Mistake { line_number: entry.line_number, message }
-      }
-    }
-  }
-
-  none
-}
-
-// The answer is inside a guess, and two marks that are known there clash, counting its own.
-pub spec fn Notebook.has_broken_finish(self) -> Bool {
-  @reasoning.steps.last() is some(last)
-    and last.kind == :answer
-    and last.assumptions.size > 0
-    and any cell: Cell { @knows_clash_at(cell, @entries.size) }
-}
-
-// A broken grid is no solution. Outside every guess, first_settled_clash sees to that.
-fn Notebook.clash_at_answer(self) -> Mistake? {
-  claim (result is not none) == @has_broken_finish()
-
-  answer = try @answer()
-  if @certainty_of(answer) == :settled { return none }
-  cell = try @grid_after(answer + 1).first_clash()
-  message = "the marks in {cell} clash, so the grid at this answer is no solution"
-  Mistake { line_number: @entries[answer].line_number, message }
-}
