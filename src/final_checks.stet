@@ -7,21 +7,21 @@ part of notebook
 // Only one mistake is reported, since the others may follow from it. A settled clash would also
 // show at a lucky finish, but the first check gives the line that made it. A guess that's ruled out
 // comes last, since it may hold only because a cell has a clash.
-fn Notebook.first_conflict(self) -> Mistake? {
+fn Notebook.first_failed_check(self) -> Mistake? {
   claim if result is none {
-    every guess: Size { not @answer_revives(guess) }
+    every guess: Size { not @holds_though_ruled_out(guess) }
   }
 
   // The third check skips guesses of one mark. That's safe, since the first two catch those.
   prove every guess, entry in @entries {
-    if entry.statement.marks.size == 1 and @answer_revives(guess) {
-      @has_broken_finish() or not @is_consistent(@entries.size)
+    if entry.statement.marks.size == 1 and @holds_though_ruled_out(guess) {
+      @has_clash_at_lucky_finish() or not @is_consistent(@entries.size)
     }
   } by {
-    one_revived_mark_clashes(self, guess)
+    one_ruled_out_mark_clashes(self, guess)
   }
 
-  @first_settled_clash() else @clash_at_answer() else @revival_at_answer()
+  @first_settled_clash() else @clash_at_lucky_finish() else @ruled_out_guess_at_answer()
 }
 
 // One of the first `count` steps states the mark, and rests on no guess.
@@ -83,16 +83,16 @@ fn Notebook.first_settled_clash(self) -> Mistake? {
 }
 
 // The answer is inside a guess, and two marks that are known there clash, counting its own.
-pub spec fn Notebook.has_broken_finish(self) -> Bool {
+pub spec fn Notebook.has_clash_at_lucky_finish(self) -> Bool {
   @reasoning.steps.last() is some(last)
     and last.kind == :answer
     and last.assumptions.size > 0
     and any cell: Cell { @knows_clash_at(cell, @entries.size) }
 }
 
-// A broken grid is no solution. Outside every guess, first_settled_clash sees to that.
-fn Notebook.clash_at_answer(self) -> Mistake? {
-  claim (result is not none) == @has_broken_finish()
+// A grid with a clash is no solution. Outside every guess, first_settled_clash sees to that.
+fn Notebook.clash_at_lucky_finish(self) -> Mistake? {
+  claim (result is not none) == @has_clash_at_lucky_finish()
 
   answer = try @answer()
   if @certainty_of(answer) == :settled { return none }
@@ -120,7 +120,7 @@ pub spec fn Notebook.holds(self, mark: Mark, count: Int) -> Bool {
 
 // The guess is ruled out at the answer, and yet all its marks hold there, counting the answer's
 // own.
-pub spec fn Notebook.answer_revives(self, guess: Size) -> Bool {
+pub spec fn Notebook.holds_though_ruled_out(self, guess: Size) -> Bool {
   @reasoning.steps.last() is some(last)
     and last.kind == :answer
     and @is_ruled_out(guess, @entries.size - 1)
@@ -129,23 +129,23 @@ pub spec fn Notebook.answer_revives(self, guess: Size) -> Bool {
     and every mark in entry.statement.marks { @holds(mark, @entries.size) }
 }
 
-fn Notebook.revival_at_answer(self) -> Mistake? {
-  label = @guess_label(try @first_revived_guess())
+fn Notebook.ruled_out_guess_at_answer(self) -> Mistake? {
+  label = @guess_label(try @first_to_hold_though_ruled_out())
   message = "guess {label} was ruled out, but all its marks hold on the grid at this answer"
   Mistake { line_number: @entries[@entries.size - 1].line_number, message }
 }
 
 // A guess of one mark is left to the search for clashes.
-fn Notebook.first_revived_guess(self) -> Size? {
-  claim if result is some(first) { @answer_revives(first) }
+fn Notebook.first_to_hold_though_ruled_out(self) -> Size? {
+  claim if result is some(first) { @holds_though_ruled_out(first) }
   claim every guess, entry in @entries {
-    if entry.statement.marks.size >= 2 and @answer_revives(guess) {
+    if entry.statement.marks.size >= 2 and @holds_though_ruled_out(guess) {
       result is some(first) and first <= guess
     }
   }
 
   answer = try @answer()
-  guesses = @ruled_out_combinations(answer)
+  guesses = @ruled_out_with_several_marks(answer)
   if guesses.is_empty() { return none }  // Most notes needn't be replayed again.
   grid = @grid_after(answer + 1)
   prove every mark: Mark { grid.implies(mark) == @holds(mark, @entries.size) }
@@ -157,7 +157,7 @@ fn Notebook.first_revived_guess(self) -> Size? {
 }
 
 // Lists the guesses of several marks that are ruled out once the first `count` steps are made.
-fn Notebook.ruled_out_combinations(self, count: Size) -> List<Size> {
+fn Notebook.ruled_out_with_several_marks(self, count: Size) -> List<Size> {
   claim result.is_sorted()
   claim every guess: Size {
     result.has(guess)
@@ -179,10 +179,11 @@ fn Notebook.ruled_out_combinations(self, count: Size) -> List<Size> {
   guesses
 }
 
-// Ruling out a guess of one mark writes its opposite, so an answer that revives it has a clash.
-proof fn one_revived_mark_clashes(notebook: Notebook, guess: Size) {
-  require notebook.answer_revives(guess) and notebook.entries[guess].statement.marks.size == 1
-  claim notebook.has_broken_finish() or not notebook.is_consistent(notebook.entries.size)
+// Ruling out a guess of one mark writes its opposite, so if that mark holds too, there's a clash.
+proof fn one_ruled_out_mark_clashes(notebook: Notebook, guess: Size) {
+  require notebook.holds_though_ruled_out(guess)
+    and notebook.entries[guess].statement.marks.size == 1
+  claim notebook.has_clash_at_lucky_finish() or not notebook.is_consistent(notebook.entries.size)
 
   count = notebook.entries.size
   mark = notebook.entries[guess].statement.marks[0]

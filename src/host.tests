@@ -54,7 +54,7 @@ pub fn Sheet.holds(self, mark: Pencil) -> Bool {
 }
 
 // Names the guesses of several marks that are ruled out, and yet hold in full.
-pub fn Sheet.revived_guesses(self) -> List<Text> {
+pub fn Sheet.ruled_out_guesses_that_hold(self) -> List<Text> {
   @ruled_out
     .filter(guess => guess.marks.size >= 2 and guess.marks.all(mark => @holds(mark)))
     .map(guess => "{guess.name}")
@@ -230,7 +230,7 @@ pub fn host_ready_to_answer(moves: [Move], picks: Picks) -> Host {
 pub fn host_at_finish(moves: [Move], picks: Picks, is_lucky: Bool) -> Host {
   var host = if is_lucky { host_after(moves) } else { host_ready_to_answer(moves, picks) }
   while not host.top.clashing_cells().is_empty() { host.make(Move { action: :contradict, picks }) }
-  if host.top.revived_guesses().is_empty() { return host }
+  if host.top.ruled_out_guesses_that_hold().is_empty() { return host }
   host_at_finish(moves[..moves.size - 1], picks, is_lucky)
 }
 

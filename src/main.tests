@@ -377,7 +377,7 @@ test "an answer inside guesses assumes them, and leaves them open" with scenario
   })
 }
 
-test "an answer on a broken grid is a mistake" with scenarios {
+test "a clash at a lucky finish is a mistake" with scenarios {
   input = "grid\n  1 . .\na: r1c3 != 3\ng: guess r1c2 = 2\n  answer r1c3 = 3 from g\n"
   with_tool(() => {
     expect run_command("{each("check", "grid", "recap")} -", input: input) == refused(1, [

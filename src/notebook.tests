@@ -398,11 +398,11 @@ test "only the first clash is reported, in its place among the bad citations" {
   ]
 }
 
-fn broken_at(cell: Str) -> Text {
+fn lucky_clash(cell: Str) -> Text {
   "the marks in {cell} clash, so the grid at this answer is no solution"
 }
 
-fn revival_of(guess: Str) -> Text {
+fn ruled_out_guess(guess: Str) -> Text {
   "guess {guess} was ruled out, but all its marks hold on the grid at this answer"
 }
 
@@ -417,9 +417,9 @@ test "an answer inside a guess is refused for its grid's first clash" (
 
   found = mistakes_in(host.notes())
   if marked.top.clashing_cells().min() is some(cell) {
-    expect found == ["{host.notes().lines().size}: {broken_at(cell)}"]
-  } else if marked.top.revived_guesses().first() is some(guess) {
-    expect found == ["{host.notes().lines().size}: {revival_of(guess)}"]
+    expect found == ["{host.notes().lines().size}: {lucky_clash(cell)}"]
+  } else if marked.top.ruled_out_guesses_that_hold().first() is some(guess) {
+    expect found == ["{host.notes().lines().size}: {ruled_out_guess(guess)}"]
   } else {
     expect found == []
   }
@@ -428,12 +428,12 @@ test "an answer inside a guess is refused for its grid's first clash" (
 test "reading order goes by a cell's numbers, and not by its name or by when it was marked" {
   guess = "g: guess r2c1 = 2, r1c10 = 2, r1c9 != 1"
   expect mistakes_in("grid\n{"{" 1".repeat(10)}\n".repeat(2)}{guess}\n answer")
-    == ["5: {broken_at("r1c9")}"]
+    == ["5: {lucky_clash("r1c9")}"]
 }
 
 test "a clash at the answer follows bad citations, and gives way to a settled clash" {
   expect mistakes(["g: guess r1c3 = 1", " answer from z"])
-    == ["4: can't cite `z`: no earlier step has that label", "4: {broken_at("r1c3")}"]
+    == ["4: can't cite `z`: no earlier step has that label", "4: {lucky_clash("r1c3")}"]
   expect mistakes(["a: r1c3 = 1", "g: guess r1c1 = 1, r1c1 = 2", " answer"])
     == ["3: r1c3 = 1 clashes with what's already in that cell, and no guess is open"]
 }
@@ -441,7 +441,7 @@ test "a clash at the answer follows bad citations, and gives way to a settled cl
 test "a clash inside a closed guess doesn't spoil the answer, but one that its ending makes does" {
   expect mistakes(["g: guess r1c1 = 1", " h: guess r1c1 = 2", "  abandon", " answer"]) == []
   expect mistakes(["g: guess r1c1 = 1", " h: guess r1c1 = 1", "  contradiction from h", " answer"])
-    == ["6: {broken_at("r1c1")}"]
+    == ["6: {lucky_clash("r1c1")}"]
 }
 
 test "an answer that repeats old guesses is refused just if one is still ruled out" (
@@ -458,27 +458,31 @@ test "an answer that repeats old guesses is refused just if one is still ruled o
   }
 
   host.write("answer {model.content(marks)} from s0")
-  first = sheet.revived_guesses().first()
+  first = sheet.ruled_out_guesses_that_hold().first()
   expect mistakes_in(host.notes())
-    == if first is some(guess) { ["{host.notes().lines().size}: {revival_of(guess)}"] } else { [] }
+    == if first is some(guess) {
+      ["{host.notes().lines().size}: {ruled_out_guess(guess)}"]
+    } else {
+      []
+    }
 }
 
 fn mistakes_after_pair(steps: [Str]) -> List<Text> {
   mistakes(["g: guess r1c1 = 1, r1c2 = 2", " contradiction from g"] + steps)
 }
 
-test "only the first guess that an answer revives is named, after any bad citations" {
+test "only the first ruled-out guess that holds is named, after any bad citations" {
   expect mistakes_after_pair([
     "f: guess r1c1 = 1, r1c3 = 3",
     " contradiction from f",
     "answer r1c1 = 1, r1c2 = 2 from z",
-  ]) == ["7: can't cite `z`: no earlier step has that label", "7: {revival_of("g")}"]
+  ]) == ["7: can't cite `z`: no earlier step has that label", "7: {ruled_out_guess("g")}"]
 }
 
-test "a revived guess gives way to any clash, and to a mistake that stops the reading" {
+test "a ruled-out guess that holds gives way to any clash, and to a mistake that stops the reading" {
   again = "r1c1 = 1, r1c2 = 2"
   expect mistakes_after_pair(["h: guess {again}, r1c3 = 4", " answer"])
-    == ["6: {broken_at("r1c3")}"]
+    == ["6: {lucky_clash("r1c3")}"]
   expect mistakes_after_pair(["a: {again}, r1c3 = 4", "answer"])
     == ["5: r1c3 = 4 clashes with what's already in that cell, and no guess is open"]
   expect mistakes_after_pair(["a: {again}", "answer", "answer"])
@@ -489,7 +493,7 @@ test "notes with no answer yet may repeat a guess that was ruled out" {
   expect mistakes_after_pair(["h: {each("", "guess ")}r1c1 = 1, r1c2 = 2"]) == []
 }
 
-test "an answer revives a guess only by its marks, and only if a contradiction ended it" {
+test "a guess spoils an answer only by its marks, and only if a contradiction ended it" {
   (guessed, ending, is_refused) = each(
     (`r1c1 = 1, r1c3 != 1 "a remark"`, "contradiction from g", true),
     ("r1c1 = 1, r1c1 = 1", "contradiction from g", true),
@@ -499,7 +503,7 @@ test "an answer revives a guess only by its marks, and only if a contradiction e
     ("r1c1 = 1, r1c3 != 1", "abandon", false),
   )
   expect mistakes(["t: guess r1c1 = 1", " g: guess {guessed}", "  {ending}", " answer"])
-    == if is_refused { ["6: {revival_of("g")}"] } else { [] }
+    == if is_refused { ["6: {ruled_out_guess("g")}"] } else { [] }
 }
 
 test "a mistake that stops the reading keeps the bad citations above it, and nothing else" {

@@ -32,9 +32,9 @@ pub fn decode(bytes: [u8]) -> Str {
 pub fn Notebook.read(text: Str) -> Notebook {
   claim if succeeds { result.cites_as_typed() }
   claim if succeeds { result.is_consistent(result.entries.size) }
-  claim if succeeds { not result.has_broken_finish() }
+  claim if succeeds { not result.has_clash_at_lucky_finish() }
   claim if succeeds {
-    every guess: Size { not result.answer_revives(guess) }
+    every guess: Size { not result.holds_though_ruled_out(guess) }
   }
 
   var reader = Reader {}
@@ -54,8 +54,8 @@ pub fn Notebook.read(text: Str) -> Notebook {
     reader.mistakes.push(Mistake { line_number: 1, message: missing_grid })
   }
 
-  if reader.notebook.first_conflict() is some(conflict) {
-    reader.mistakes.push(conflict)
+  if reader.notebook.first_failed_check() is some(failure) {
+    reader.mistakes.push(failure)
     reader.mistakes.sort_by(mistake => mistake.line_number)
   }
 

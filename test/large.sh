@@ -83,11 +83,11 @@ try_recap open 4,000 --cell r1c1
 try_commands lucky 90,002 90,002
 try_recap lucky 2 --cell r300c300
 
-sed 's/!= y/= y/' lucky > broken
+sed 's/!= y/= y/' lucky > clashing
 code=0
-whatif check broken 2> err || code=$?
+whatif check clashing 2> err || code=$?
 [ "$code" = 1 ]
-grep -q '^broken:90303: the marks in r300c300 clash' err
+grep -q '^clashing:90303: the marks in r300c300 clash' err
 
 # 300,000 deductions, each of which cites all those above it but the first.
 awk 'BEGIN {
@@ -109,8 +109,8 @@ awk 'BEGIN {
 
 try_commands pairs 300,001 3
 
-sed 's/= x/= 149999/' pairs > revived
+sed 's/= x/= 149999/' pairs > ruled_out
 code=0
-whatif check revived 2> err || code=$?
+whatif check ruled_out 2> err || code=$?
 [ "$code" = 1 ]
-grep -q '^revived:300003: guess g149999 was ruled out' err
+grep -q '^ruled_out:300003: guess g149999 was ruled out' err
