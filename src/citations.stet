@@ -4,6 +4,10 @@ part of notebook
 // A range can be wrong in several ways at once.
 type BadCitation { messages: List<Text> }
 
+fn BadCitation.new(citation: Citation, reason: Str) -> BadCitation {
+  BadCitation { messages: ["can't cite `{citation}`: {reason}"] }
+}
+
 // `a` means the step labeled a, unless that's an ending. `not g` means a contradiction whose
 // innermost guess was g.
 pub spec fn Notebook.means(self, reference: Reference, step: Int) -> Bool {
@@ -57,27 +61,19 @@ fn Notebook.resolve(self, citation: Citation) -> Run {
   }
 
   match citation {
-    :single(reference) => Run.only(@look_up(reference) catch problem {
-      fail BadCitation { messages: [refusal("{reference}", problem.message)] }
-    })
+    :single(reference) => Run.only(@look_up(reference))
     :range(first, last) => @resolve_range(first, last)
   }
 }
 
-fn refusal(typed: Str, reason: Str) -> Text { "can't cite `{typed}`: {reason}" }
-
 fn Notebook.resolve_range(self, first_label: Str, last_label: Str) -> Run {
   var messages = List<Text>()
-  if @refusal_of_end(first_label) is some(message) { messages.push(message) }
-  if last_label != first_label and @refusal_of_end(last_label) is some(message) {
-    messages.push(message)
-  }
-
-  (some(first), some(last)) = (@find(first_label), @find(last_label))
-    else fail BadCitation { messages }
+  start = @look_up_end(first_label, edit messages)
+  finish = if last_label == first_label { start } else { @look_up_end(last_label, edit messages) }
+  (some(first), some(last)) = (start, finish) else fail BadCitation { messages }
   if last < first {
     reason = "it runs backwards, since {last_label} was written above {first_label}"
-    messages.push(refusal("{first_label} to {last_label}", reason))
+    messages += BadCitation(:range(first_label, last_label), reason).messages
   }
 
   if not messages.is_empty() { fail BadCitation { messages } }
@@ -87,18 +83,23 @@ fn Notebook.resolve_range(self, first_label: Str, last_label: Str) -> Run {
   proof only_an_ending_spoils(@reasoning, run)
   if @reasoning.last_ending_in(run) is some(ending) {
     reason = "it includes {@describe_closed(@guess_ended_by(ending))}"
-    fail BadCitation { messages: [refusal("{first_label} to {last_label}", reason)] }
+    fail BadCitation(:range(first_label, last_label), reason)
   }
 
   run
 }
 
-fn Notebook.refusal_of_end(self, label: Str) -> Text? {
-  _ = @look_up(Reference { label, is_negated: false }) catch problem {
-    return refusal(label, problem.message)
+// Notes what's wrong with one end of a range. Its step is returned even if it can't be cited, since
+// the range may run backwards as well.
+fn Notebook.look_up_end(self, label: Str, edit messages: List<Text>) -> Size? {
+  reference = Reference { label, is_negated: false }
+  step = @step_named_by(reference) catch bad {
+    messages += bad.messages
+    return none
   }
 
-  none
+  @check_citable(reference, step) catch bad { messages += bad.messages }
+  step
 }
 
 fn Notebook.look_up(self, reference: Reference) -> Size {
@@ -112,36 +113,49 @@ fn Notebook.look_up(self, reference: Reference) -> Size {
     }
   }
 
-  named = @find(reference.label) else fail Problem("no earlier step has that label")
-  kind = @reasoning.steps[named].kind
-  if reference.is_negated and kind != :guess { fail Problem("only a guess can be ruled out") }
-  if kind is :contradiction | :abandon {
-    guess = @guess_ended_by(named)
-    is_ruled_out = @reasoning.is_known(named, @reasoning.steps.size)
-    hint = if is_ruled_out { "; cite `not {@guess_label(guess)}`" } else { "" }
-    fail Problem("it's inside {@describe_closed(guess)}{hint}")
-  }
-
-  fact = if reference.is_negated { @refutation_of(named) } else { named }
-  if not @reasoning.is_known(fact, @reasoning.steps.size) {
-    fail Problem("it holds only inside {@describe_closed(@closed_guess_behind(fact))}")
-  }
-
+  named = @step_named_by(reference)
+  fact = if reference.is_negated { @refutation_of(reference, named) } else { named }
+  @check_citable(reference, fact)
   fact
 }
 
-// Returns the contradiction that ruled a guess out.
-fn Notebook.refutation_of(self, guess: Size) -> Size {
-  ending = @ending_by_guess.get(guess) else fail Problem(
-    "that guess is still open, and a contradiction rules out only the innermost guess"
-  )
+fn Notebook.step_named_by(self, reference: Reference) -> Size {
+  @find(reference.label) else fail BadCitation(:single(reference), "no earlier step has that label")
+}
+
+// Returns the contradiction that ruled out the guess which a reference names.
+fn Notebook.refutation_of(self, reference: Reference, named: Size) -> Size {
+  if @reasoning.steps[named].kind != :guess {
+    fail BadCitation(:single(reference), "only a guess can be ruled out")
+  }
+
+  ending = @ending_by_guess.get(named) else {
+    reason = "that guess is still open, and a contradiction rules out only the innermost guess"
+    fail BadCitation(:single(reference), reason)
+  }
 
   if @reasoning.steps[ending].kind != :contradiction {
     line_number = @entries[ending].line_number
-    fail Problem("that guess was abandoned on line {line_number}, which proves nothing")
+    reason = "that guess was abandoned on line {line_number}, which proves nothing"
+    fail BadCitation(:single(reference), reason)
   }
 
   ending
+}
+
+// The fact has to be known still, and an ending can't be cited by its own label.
+fn Notebook.check_citable(self, reference: Reference, fact: Size) {
+  is_known = @reasoning.is_known(fact, @reasoning.steps.size)
+  if not reference.is_negated and @reasoning.steps[fact].kind is :contradiction | :abandon {
+    guess = @guess_ended_by(fact)
+    hint = if is_known { "; cite `not {@guess_label(guess)}`" } else { "" }
+    fail BadCitation(:single(reference), "it's inside {@describe_closed(guess)}{hint}")
+  }
+
+  if not is_known {
+    guess = @closed_guess_behind(fact)
+    fail BadCitation(:single(reference), "it holds only inside {@describe_closed(guess)}")
+  }
 }
 
 fn Notebook.closed_guess_behind(self, fact: Size) -> Size {

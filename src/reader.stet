@@ -4,7 +4,7 @@ part of notebook
 pub data Mistake { line_number: Int, message: Text }
 pub data Rejected { mistakes: List<Mistake> }
 
-// A mistake that hasn't been given its line yet.
+// A mistake that stops the reading, before it's been given its line.
 type Problem { message: Text }
 
 fn Problem.new(message: Str) -> Problem { Problem { message } }
