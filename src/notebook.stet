@@ -1,5 +1,5 @@
 // A host's notes, once they've been read and found to be free of mistakes.
-part reader, citations, replay, final_checks, bare_answer, cell_history
+part reader, indentation, citations, replay, final_checks, bare_answer, cell_history
 
 import ./grid { Certainty, Grid }
 import ./mark { Cell, Mark }

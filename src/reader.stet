@@ -133,34 +133,6 @@ fn Reader.grounds_of(edit self, entry: Entry) -> List<Run> {
   cites
 }
 
-// The next step belongs to the innermost open guess, and has to be indented to show it.
-fn Notebook.check_indent(self, indent: Str, kind: Kind) {
-  guess = @open_guesses().last() else {
-    if not indent.is_empty() { fail Problem("this line is indented, but no guess is open") }
-    return
-  }
-
-  label = @guess_label(guess)
-  outer = @entries[guess].indent
-  hint = if kind == :answer { "; you can indent the answer to finish inside the guess" } else { "" }
-  if outer.starts_with(indent) {
-    fail Problem(
-      "guess {label} is still open: its block has to end with `contradiction` or `abandon`{hint}"
-    )
-  }
-
-  (lines_up, falls_short) = if @entries.get(guess + 1) is some(first) {
-    (indent == first.indent, first.indent.starts_with(indent))
-  } else {
-    (indent.starts_with(outer), false)
-  }
-
-  if not lines_up {
-    problem = "this line doesn't line up with the block of guess {label}"
-    fail Problem(if falls_short { problem + hint } else { problem })
-  }
-}
-
 // The label has to be new, and the cells have to be on the grid.
 fn Notebook.check_names(self, statement: Statement) {
   if statement.label is some(label) and @find(label) is some(earlier) {
