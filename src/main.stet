@@ -4,8 +4,10 @@ import io
 import printf
 import system
 import ./drawing { draw }
+import ./encoding { decode }
 import ./mark { Cell }
-import ./notebook { Mistake, Notebook, decode }
+import ./mistake { Mistake }
+import ./notebook { Notebook }
 import ./recap { recap_answer, recap_cell, recap_step }
 import ./summary { summarize }
 

@@ -3,6 +3,7 @@ part reader, indentation, citations, replay, final_checks, bare_answer, cell_his
 
 import ./grid { Certainty, Grid }
 import ./mark { Cell, Mark }
+import ./mistake { Mistake, Rejected }
 import ./reasoning {
   Kind, Reasoning, are_usable, ends_only_once, is_usable, only_an_ending_spoils, open_before,
 }
@@ -48,6 +49,26 @@ pub type Notebook {
 
 pub spec fn has_label(entries: [Entry], step: Int, label: Str) -> Bool {
   entries.get(step) is some(entry) and entry.statement.label is some(typed) and typed == label
+}
+
+// This is the only function that changes the steps, so it has to keep the claims above.
+fn Notebook.add(edit self, take entry: Entry, cites: [Run]) {
+  proved require are_usable(@reasoning.steps, cites, @reasoning.steps.size)
+  proved require if entry.statement.label is some(label) { @find(label) is none }
+  proved require @answer() is none
+
+  step = @reasoning.steps.size
+  kind = entry.statement.kind
+  @reasoning.add(kind, cites) catch reasoning.NoGuessToEnd(_) {
+    fail Problem("there's no open guess for `{kind.name}` to end")
+  }
+
+  if entry.statement.label is some(label) { @step_by_label[label] = step }
+  @entries.push(entry)
+  if kind is :contradiction | :abandon and @reasoning.open_guesses(step).last() is some(guess) {
+    proof ends_only_once(@reasoning, guess, step)
+    @ending_by_guess[guess] = step
+  }
 }
 
 pub fn Notebook.find(self, label: Str) -> Size? {

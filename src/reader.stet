@@ -1,9 +1,6 @@
 // Reads the notes line by line: the word `grid`, its indented rows, and then the steps.
 part of notebook
 
-pub data Mistake { line_number: Int, message: Text }
-pub data Rejected { mistakes: List<Mistake> }
-
 // A mistake that stops the reading, before it's been given its line.
 type Problem { message: Text }
 
@@ -17,15 +14,6 @@ type Reader {
   mistakes: List<Mistake> = [],
 }
   claim if @mistakes.is_empty() { @notebook.cites_as_typed() }
-
-// Notes that aren't UTF-8 aren't read at all, so their first such line is their only mistake.
-pub fn decode(bytes: [u8]) -> Str {
-  if bytes.utf8() is some(text) { return text }
-  index = bytes.split('\n').list().find_where(line => line.utf8() is none)
-    else panic("lines that are each UTF-8 are UTF-8 together")
-  message = "this line isn't UTF-8 text; save the notes as UTF-8"
-  fail Rejected { mistakes: [Mistake { line_number: index + 1, message }] }
-}
 
 // Reading goes on after a bad citation, so that they're all reported at once. Any other mistake
 // ends it, since the lines that follow would be judged on a misreading.
@@ -143,24 +131,5 @@ fn Notebook.check_names(self, statement: Statement) {
     fail Problem(
       "{stray.cell} is outside the grid, which ends at r{@givens.height()}c{@givens.width()}"
     )
-  }
-}
-
-fn Notebook.add(edit self, take entry: Entry, cites: [Run]) {
-  proved require are_usable(@reasoning.steps, cites, @reasoning.steps.size)
-  proved require if entry.statement.label is some(label) { @find(label) is none }
-  proved require @answer() is none
-
-  step = @reasoning.steps.size
-  kind = entry.statement.kind
-  @reasoning.add(kind, cites) catch reasoning.NoGuessToEnd(_) {
-    fail Problem("there's no open guess for `{kind.name}` to end")
-  }
-
-  if entry.statement.label is some(label) { @step_by_label[label] = step }
-  @entries.push(entry)
-  if kind is :contradiction | :abandon and @reasoning.open_guesses(step).last() is some(guess) {
-    proof ends_only_once(@reasoning, guess, step)
-    @ending_by_guess[guess] = step
   }
 }
