@@ -97,7 +97,7 @@ fn Reader.grounds_of(edit self, entry: Entry) -> List<Run> {
     @notebook.are_grounds(entry.statement, @notebook.entries.size, result)
   }
 
-  if entry.statement.is_whole_grid_answer() {
+  if entry.statement.is_bare_answer() {
     return @notebook.steps_that_fill_cells().map(step => Run.only(step))
   }
 

@@ -1,9 +1,9 @@
 // What `recap` prints: the notes again, without the detours. A recap is itself valid notes.
 import ./grid { Grid }
+import ./guess_names { assuming }
 import ./mark { Cell }
 import ./notebook { Notebook, has_label }
 import ./reasoning { are_all_known, depends_on, is_usable, open_before }
-import ./summary { assuming }
 
 const indent = "  "
 
@@ -109,7 +109,7 @@ pub proof fn no_range_has_a_gap(notebook: Notebook, conclusions: [Size], kept: S
 // A cell that the notes end up filling is filled in the recap of a bare `answer` too.
 pub proof fn no_cell_is_lost(notebook: Notebook, answer: Size, fact: Size, cell: Cell) {
   require notebook.cites_as_typed() and answer < notebook.entries.size
-  require notebook.entries[answer].statement.is_whole_grid_answer()
+  require notebook.entries[answer].statement.is_bare_answer()
   require is_usable(notebook.reasoning.steps, fact, answer) and notebook.fills(fact, cell)
   require not notebook.givens.is_filled(cell)
   claim any kept in notebook.reasoning.needed_for([answer]) {

@@ -39,7 +39,7 @@ pub fn Statement.parse(tokens: [Token]) -> Statement {
 }
 
 // A bare `answer` means the grid as it's filled in.
-pub fn Statement.is_whole_grid_answer(self) -> Bool { @kind == :answer and @citations.is_empty() }
+pub fn Statement.is_bare_answer(self) -> Bool { @kind == :answer and @citations.is_empty() }
 
 fn Statement.says_something(self) -> Bool { not @marks.is_empty() or @words is not none }
 

@@ -1,4 +1,5 @@
 // What `check` says about notes that have no mistakes.
+import ./guess_names { assuming, guess_labels }
 import ./notebook { Notebook }
 
 pub fn summarize(notebook: Notebook) -> Text {
@@ -17,21 +18,11 @@ fn progress(notebook: Notebook) -> Text {
   "No answer yet. Still open: {guess_labels(notebook, open)}."
 }
 
-// Returns the clause that names the guesses that are open after a step, or "" if there are none.
-pub fn assuming(notebook: Notebook, step: Size) -> Text {
-  open = notebook.reasoning.steps[step].assumptions
-  if open.is_empty() { "" } else { ", assuming {guess_labels(notebook, open)}" }
-}
-
-fn guess_labels(notebook: Notebook, guesses: [Size]) -> Text {
-  guesses.map(guess => notebook.guess_label(guess)).join(", ")
-}
-
 // Some puzzles end with empty cells, so leaving them isn't a mistake.
 fn describe_answer(notebook: Notebook, answer: Size) -> Text {
   entry = notebook.entries[answer]
   place = "The answer is on line {entry.line_number}{assuming(notebook, answer)}."
-  if not entry.statement.is_whole_grid_answer() { return place }
+  if not entry.statement.is_bare_answer() { return place }
   empty = notebook.count_empty_cells(answer)
   if empty == 0 {
     place
