@@ -17,41 +17,63 @@ const exit_output_lost: u8 = 3
 
 // Checks a puzzle solver's what-if notes. FILE may be - for standard input.
 type Command =
-  | check(file: cli.FileOrDash)  // check that no deduction escapes its guess
-  | grid(file: cli.FileOrDash, StoppingPoint)  // show the grid after a step, by default the last
-  | recap(file: cli.FileOrDash, Subject)  // print only what the answer, a step or a cell needed
+  | check(file: cli.FileOrDash)              // check that no deduction escapes its guess
+  | grid(file: cli.FileOrDash, GridOptions)  // show the grid after a step, by default the last
+  // print only what the answer, a step or a cell needed
+  | recap(file: cli.FileOrDash, RecapOptions)
 
-data StoppingPoint {
+// Each command declares --at and --line for itself, since a field's comment is its --help.
+
+data GridOptions {
   at: Text?,          // stop after the step with this label
   line: LineNumber?,  // stop after this line of the file
-} where at is none or line is none, "give --at or --line, but not both"
+}
 
-data Subject {
+data RecapOptions {
   cell: Text?,        // explain this cell, as grid shows it with the same --at or --line
   at: Text?,          // explain the step with this label
   line: LineNumber?,  // explain the last step at or above this line of the file
-} where at is none or line is none, "give --at or --line, but not both"
+}
 
 type LineNumber = Int where it >= 1
 
 Command is cli.Cli
-StoppingPoint is cli.Cli { at as "--at LABEL", line as "--line N" }
+GridOptions is cli.Cli { at as "--at LABEL", line as "--line N" }
 
-Subject is cli.Cli {
+RecapOptions is cli.Cli {
   cell as "--cell CELL", at as "--at LABEL", line as "--line N"
 }
 
 // The notes are sound, but don't have what was asked for.
 data NotInNotes { message: Text }
 
-fn StoppingPoint.step_count(self, notebook: Notebook) -> Size {
-  if @at is some(label) {
-    step = notebook.find(label) else fail NotInNotes { message: "no step is labeled `{label}`" }
-    return step + 1
+// What --at or --line asks for, in any command.
+type StoppingPoint = label(Text) | line(LineNumber) | end_of_notes
+
+fn Command.stopping_point(self) -> StoppingPoint {
+  (at, line) = match self {
+    :check(_) => return :end_of_notes
+    :grid(_, options) => (options.at, options.line)
+    :recap(_, options) => (options.at, options.line)
   }
 
-  line = @line else return notebook.entries.size
-  notebook.entries.count(entry => entry.line_number <= line)
+  match (at, line) {
+    (none, none) => :end_of_notes
+    (some(label), none) => :label(label)
+    (none, some(number)) => :line(number)
+    (some(_), some(_)) => fail cli.invalid("whatif", "give --at or --line, but not both")
+  }
+}
+
+fn StoppingPoint.step_count(self, notebook: Notebook) -> Size {
+  match self {
+    :label(label) => {
+      step = notebook.find(label) else fail NotInNotes { message: "no step is labeled `{label}`" }
+      step + 1
+    }
+    :line(number) => notebook.entries.count(entry => entry.line_number <= number)
+    :end_of_notes => notebook.entries.size
+  }
 }
 
 // Returns the step that --at or --line chooses, so long as it proves something.
@@ -74,13 +96,12 @@ fn find_cell(notebook: Notebook, name: Str) -> Cell {
   }
 }
 
-fn Subject.recap(self, notebook: Notebook) -> Text {
-  stop = StoppingPoint { at: @at, line: @line }
-  if @cell is some(name) {
+fn choose_recap(notebook: Notebook, cell: Text?, stop: StoppingPoint) -> Text {
+  if cell is some(name) {
     return recap_cell(notebook, find_cell(notebook, name), stop.step_count(notebook))
   }
 
-  if @at is not none or @line is not none { return recap_step(notebook, stop.conclusion(notebook)) }
+  if stop != :end_of_notes { return recap_step(notebook, stop.conclusion(notebook)) }
 
   answer = notebook.answer() else fail NotInNotes { message: "there's no `answer` to recap yet" }
   recap_answer(notebook, answer)
@@ -92,11 +113,11 @@ fn Command.path(self) -> Path? {
   }
 }
 
-fn Command.output(self, notebook: Notebook) -> Text {
+fn Command.output(self, notebook: Notebook, stop: StoppingPoint) -> Text {
   match self {
     :check(_) => summarize(notebook)
-    :grid(_, stop) => draw(notebook, stop.step_count(notebook))
-    :recap(_, subject) => subject.recap(notebook)
+    :grid(_, _) => draw(notebook, stop.step_count(notebook))
+    :recap(_, options) => choose_recap(notebook, options.cell, stop)
   }
 }
 
@@ -124,12 +145,16 @@ fn report_mistakes(file_name: Str, mistakes: [Mistake]) -> u8 {
 
 fn main() -> u8 {
   command = cli.read<Command>("whatif") catch e { return cli.report(e) }
+  stop = command.stopping_point() catch e { return cli.report(e) }
   source = read_source(command.path()) catch e { return report_error(exit_bad_request, "{e}") }
   notebook = Notebook.read(decode(source.bytes)) catch e {
     return report_mistakes(source.name, e.mistakes)
   }
 
-  output = command.output(notebook) catch e { return report_error(exit_bad_request, e.message) }
+  output = command.output(notebook, stop) catch e {
+    return report_error(exit_bad_request, e.message)
+  }
+
   io.with_stdout(print => print(output)) catch e {
     return report_error(exit_output_lost, "the output is incomplete: {e}")
   }

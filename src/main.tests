@@ -721,6 +721,20 @@ test "input that can't be read, and a wrong command line" with scenarios {
   })
 }
 
+test "--at with --line is refused before the file is read" with scenarios {
+  with_tool(() => {
+    expect run_command("{each("grid", "recap", "recap --cell r1c1")} missing --at a --line 8")
+      == refused(2, ["whatif: give --at or --line, but not both (see --help)"])
+  })
+}
+
+test "grid and recap each describe --at in their own words" with scenarios {
+  with_tool(() => {
+    expect run_command("grid --help").stdout.contains("stop after the step with this label")
+    expect run_command("recap --help").stdout.contains("explain the step with this label")
+  })
+}
+
 test "a reader that goes away ends the tool with 141" with scenarios {
   with_tool(() => {
     process = start_command("check sudoku")
