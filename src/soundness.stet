@@ -41,76 +41,7 @@ pub proof fn answer_is_true(reasoning: Reasoning, truth: [Bool], answer: Size) {
   true_under_assumptions(reasoning, truth, answer)
 }
 
-// So are a recap's conclusions, whenever the guesses that are open after its last step are.
-pub proof fn conclusions_are_true(
-  reasoning: Reasoning,
-  truth: [Bool],
-  conclusions: [Size],
-  count: Size,
-) {
-  require are_all_known(reasoning.steps, conclusions, count)
-  require every at in 0..reasoning.steps.size { is_right_by_itself(reasoning.steps, truth, at) }
-  claim if reasoning.needed_for(conclusions).last() is some(last)
-      and are_all_true(reasoning.steps[last].assumptions, truth) {
-    are_all_true(conclusions, truth)
-  }
-
-  if reasoning.needed_for(conclusions).last() is some(last)
-      and are_all_true(reasoning.steps[last].assumptions, truth) {
-    prove conclusions.has(last)
-    prove every fact in conclusions { is_true(fact, truth) } by {
-      prove every guess in reasoning.steps[fact].assumptions { is_true(guess, truth) } by {
-        open_since_it_began(reasoning, guess, last, count - 1)
-      }
-
-      true_under_assumptions(reasoning, truth, fact)
-    }
-  }
-}
-
-// Leaving steps out opens and closes no guess: each step of a recap is inside just the guesses that
-// the one above it left open.
-pub proof fn no_block_is_broken(
-  reasoning: Reasoning,
-  conclusions: [Size],
-  count: Size,
-  at: Size,
-  guess: Size,
-) {
-  require are_all_known(reasoning.steps, conclusions, count)
-
-  spec needed = reasoning.needed_for(conclusions)
-  claim if at < needed.size {
-    open_before(reasoning.steps, needed[at]).has(guess)
-      == (at > 0 and reasoning.steps[needed[at - 1]].assumptions.has(guess))
-  }
-
-  steps = reasoning.steps
-  if at < needed.size {
-    kept = needed[at]
-    prove if open_before(steps, kept).has(guess) {
-      depends_on(steps, kept, guess) and needed.has(guess)
-    }
-
-    if at > 0 {
-      above = needed[at - 1]
-      open_since_it_began(reasoning, guess, above, kept - 1)
-      if needed.first_where(user => above < user and depends_on(steps, user, above)) is some(user) {
-        guesses_keep_their_place(reasoning, user - 1)
-        prove is_usable(steps, above, user)
-        prove kept <= user
-        open_since_it_began(reasoning, guess, kept - 1, user - 1)
-      } else {
-        prove conclusions.has(above)
-        prove conclusions.has(needed[needed.size - 1])
-        prove kept < count
-        open_since_it_began(reasoning, guess, kept - 1, count - 1)
-      }
-    }
-  }
-}
-
-proof fn true_under_assumptions(reasoning: Reasoning, truth: [Bool], fact: Size) {
+pub proof fn true_under_assumptions(reasoning: Reasoning, truth: [Bool], fact: Size) {
   require fact < reasoning.steps.size and reasoning.steps[fact].kind != :abandon
   require every at in 0..reasoning.steps.size { is_right_by_itself(reasoning.steps, truth, at) }
   require are_all_true(reasoning.steps[fact].assumptions, truth)
@@ -201,7 +132,7 @@ proof fn guesses_are_in_order(reasoning: Reasoning, at: Size) {
   if at > 0 { guesses_are_in_order(reasoning, at - 1) }
 }
 
-proof fn open_since_it_began(reasoning: Reasoning, guess: Size, earlier: Size, at: Size) {
+pub proof fn open_since_it_began(reasoning: Reasoning, guess: Size, earlier: Size, at: Size) {
   require at < reasoning.steps.size
   claim if guess <= earlier <= at and reasoning.steps[at].assumptions.has(guess) {
     reasoning.steps[earlier].assumptions.has(guess)
@@ -211,7 +142,7 @@ proof fn open_since_it_began(reasoning: Reasoning, guess: Size, earlier: Size, a
 }
 
 // For as long as a guess is open, it has the same guesses around it.
-proof fn guesses_keep_their_place(reasoning: Reasoning, at: Size) {
+pub proof fn guesses_keep_their_place(reasoning: Reasoning, at: Size) {
   require at < reasoning.steps.size
 
   spec open = reasoning.steps[at].assumptions
