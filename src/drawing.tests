@@ -1,5 +1,5 @@
 // Compares what `grid` prints with the model in host.tests. main.tests has the exact spacing.
-import ./host as model { Move, Pencil, Sheet, content, host_after }
+import ./host as model { Move, Pencil, Sheet, content, host_after, line_number_of }
 
 fn single_spaced(text: Str) -> List<Text> {
   text.lines().filter(line => not line.is_blank()).map(line => line.words().list().join(" "))
@@ -49,10 +49,9 @@ fn lines_for(sheet: Sheet) -> List<Text> {
 test "the drawing at each step shows the top sheet" (moves: List<Move>) {
   host = host_after(moves)
   notebook = Notebook.read(host.notes())
-  first_line = host.notes().lines().size - host.lines.size + 1
   for step, top in host.top_after_each_line {
     drawn = single_spaced(draw(notebook, step + 1))
-    expect drawn[0] == "After line {first_line + step}: {host.lines[step].trim()}"
+    expect drawn[0] == "After line {line_number_of(step)}: {host.lines[step].trim()}"
     expect drawn[1..] == lines_for(top)
   }
 }

@@ -98,6 +98,10 @@ const givens: List<Pencil> = [Pencil { row: 1, column: 3, fills: true, value: :s
 
 pub fn Host.notes(self) -> Text { heading + @lines.join("") }
 
+pub fn line_number_of(step: Int) -> Int { heading.lines().size + step + 1 }
+
+pub fn Host.last_line_number(self) -> Int { line_number_of(@lines.size - 1) }
+
 pub fn Host.write(edit self, line: Str) { @lines.push("{"  ".repeat(@below.size)}{line}\n") }
 
 // Each label differs from one of its neighbors only by case.
@@ -219,7 +223,8 @@ pub fn host_after(moves: [Move]) -> Host {
   host
 }
 
-pub fn host_ready_to_answer(moves: [Move], picks: Picks) -> Host {
+// Closes every guess. An answer there may still be refused, so use host_at_finish to write one.
+pub fn host_outside_guesses(moves: [Move], picks: Picks) -> Host {
   var host = host_after(moves)
   while not host.below.is_empty() { host.make(Move { action: :contradict, picks }) }
   host
@@ -228,7 +233,7 @@ pub fn host_ready_to_answer(moves: [Move], picks: Picks) -> Host {
 // A lucky host closes guesses only until the grid has no clash. Any other closes them all. Either
 // takes moves back for as long as the answer would have a guess that's ruled out.
 pub fn host_at_finish(moves: [Move], picks: Picks, is_lucky: Bool) -> Host {
-  var host = if is_lucky { host_after(moves) } else { host_ready_to_answer(moves, picks) }
+  var host = if is_lucky { host_after(moves) } else { host_outside_guesses(moves, picks) }
   while not host.top.clashing_cells().is_empty() { host.make(Move { action: :contradict, picks }) }
   if host.top.ruled_out_guesses_that_hold().is_empty() { return host }
   host_at_finish(moves[..moves.size - 1], picks, is_lucky)

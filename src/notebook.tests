@@ -1,4 +1,4 @@
-import ./host as model { Move, host_after, host_at_finish, host_ready_to_answer, label_of }
+import ./host as model { Move, host_after, host_at_finish, host_outside_guesses, label_of }
 
 fn mistakes_in(text: Str) -> List<Text> {
   _ = Notebook.read(text) catch e {
@@ -72,7 +72,7 @@ test "`not h` isn't suggested once the guess around h has closed" {
 
 test "a citation that a message suggests can be made" (moves: List<Move>) {
   set_time_limit(120s)
-  var host = if each(true, false) { host_after(moves) } else { host_ready_to_answer(moves, []) }
+  var host = if each(true, false) { host_after(moves) } else { host_outside_guesses(moves, []) }
   every_name = List.filled_by(host.lines.size, step => "{label_of(step)}, not {label_of(step)}")
   host.write("next: \"next\" from {every_name.join(", ")}")
   for mistake in mistakes_in(host.notes()) {
@@ -417,9 +417,9 @@ test "an answer inside a guess is refused for its grid's first clash" (
 
   found = mistakes_in(host.notes())
   if marked.top.clashing_cells().min() is some(cell) {
-    expect found == ["{host.notes().lines().size}: {lucky_clash(cell)}"]
+    expect found == ["{host.last_line_number()}: {lucky_clash(cell)}"]
   } else if marked.top.ruled_out_guesses_that_hold().first() is some(guess) {
-    expect found == ["{host.notes().lines().size}: {ruled_out_guess(guess)}"]
+    expect found == ["{host.last_line_number()}: {ruled_out_guess(guess)}"]
   } else {
     expect found == []
   }
@@ -461,7 +461,7 @@ test "an answer that repeats old guesses is refused just if one is still ruled o
   first = sheet.ruled_out_guesses_that_hold().first()
   expect mistakes_in(host.notes())
     == if first is some(guess) {
-      ["{host.notes().lines().size}: {ruled_out_guess(guess)}"]
+      ["{host.last_line_number()}: {ruled_out_guess(guess)}"]
     } else {
       []
     }

@@ -2,8 +2,8 @@
 import ./drawing { draw }
 import ./grid { Certainty }
 import ./host as model {
-  Host, Move, Pencil, Picks, Sheet, at_least_one, host_after, host_at_finish, host_ready_to_answer,
-  label_of,
+  Host, Move, Pencil, Picks, Sheet, at_least_one, host_after, host_at_finish, host_outside_guesses,
+  label_of, line_number_of,
 }
 
 fn marks_on(grid: Grid) -> Set<Text> {
@@ -53,7 +53,7 @@ test "a range is allowed just if each of its steps could be cited by its label" 
   can_cite = List.filled_by(count, step => host.top.facts.any(fact => fact.name == label_of(step)))
 
   // Reading goes on after a bad citation, so each range gets a line, and all are tried at once.
-  var line_number = host.notes().lines().size, expected = Set<Int>(), refused = Set<Int>()
+  var line_number = host.last_line_number(), expected = Set<Int>(), refused = Set<Int>()
   for other in 0..count {
     for (first, last) in [(end, other), (other, end)] {
       line_number += 1
@@ -79,7 +79,7 @@ test "the grid at each step has just the marks on the top sheet" (moves: List<Mo
 }
 
 test "a mark is refused just if it clashes outside every guess" (moves: List<Move>, mark: Pencil) {
-  var host = if each(true, false) { host_after(moves) } else { host_ready_to_answer(moves, []) }
+  var host = if each(true, false) { host_after(moves) } else { host_outside_guesses(moves, []) }
   clashes = host.below.is_empty() and host.top.marks().any(other => mark.clashes_with(other))
   host.write("next: r1c3 = x, {mark.typed()}")
   expect is_accepted(host.notes()) == not clashes
@@ -135,11 +135,10 @@ fn expect_recap(text: Str, host: Host, title: Str, support: Set<Int>) {
 test "a step's recap is its support, even if its guess closes later" (moves: List<Move>) {
   host = host_after(moves)
   notebook = Notebook.read(host.notes())
-  first_line = host.notes().lines().size - host.lines.size + 1
   for step, top in host.top_after_each_line {
     if host.lines[step].contains("abandon") { continue }
     fact = top.facts.last() else panic("the step made a fact")
-    title = "Recap of line {first_line + step}"
+    title = "Recap of line {line_number_of(step)}"
     expect_recap(recap_step(notebook, step), host, title, fact.support)
   }
 }

@@ -21,7 +21,7 @@ test "a bare answer leaves empty just the cells that the grid shows empty" (
 
   notes = host.notes()
   expect second_line(notes)
-    == "The answer is on line {notes.lines().size}{host.top.assuming()}.{remark}"
+    == "The answer is on line {host.last_line_number()}{host.top.assuming()}.{remark}"
   expect draw(Notebook.read(notes), host.lines.size).count(".") == empty
 }
 
@@ -29,7 +29,7 @@ test "an answer that has `from` says nothing of empty cells" (moves: List<Move>,
   var host = host_at_finish(moves, picks, is_lucky: each(true, false))
   host.write("answer{host.cite(at_least_one(picks)).0}")
   expect second_line(host.notes())
-    == "The answer is on line {host.notes().lines().size}{host.top.assuming()}."
+    == "The answer is on line {host.last_line_number()}{host.top.assuming()}."
 }
 
 test "a full grid gets no remark, and a large count gets commas" {
