@@ -1,43 +1,23 @@
 // These tests run the real main on a simulated machine.
 import server/scenarios { CommandResult, run_command, start_command, write_file }
+import ./samples { lucky, lucky_finish, lucky_givens, steps_behind_x, sudoku, unfinished }
 
-const sudoku: Str = embed "../examples/sudoku.txt"
-const unfinished = "grid\n . .\ng: guess r1c1 = 1\n h: guess r1c2 = 2\n"
-
-// These notes stop inside two guesses, after one that was abandoned and one that was ruled out.
-const lucky = """
-  grid
-    1 . . . .
-  a: r1c2 != 1
-  t: guess r1c5 = 5
-    abandon
-  g: guess r1c2 = 2
-    k: guess r1c3 != 3
-      b: r1c4 = 3 from k, a
-      x: contradiction from b
-    c: r1c5 != 2 from g
-    h: guess "r1c4 is even"
-      d: r1c4 = 4 from h
-      e: r1c3 = 3, r1c5 != 4 from d
-  """
-const lucky_finish = "{lucky}\n    answer\n"
-const lucky_givens = "grid\n  1 . . . .\n"
-const steps_behind_x = """
-  a: r1c2 != 1
-  g: guess r1c2 = 2
-    k: guess r1c3 != 3
-      b: r1c4 = 3 from k, a
-      x: contradiction from b
-  """
-
-fn with_tool(scene: fn()) {
+pub fn with_tool(scene: fn()) {
   scenarios.run(main, autostart: false, files: [("sudoku", sudoku)], scene)
 }
 
-fn printed(lines: [Str]) -> CommandResult { CommandResult { stdout: lines.join("\n") + "\n" } }
+pub fn printed(lines: [Str]) -> CommandResult { CommandResult { stdout: lines.join("\n") + "\n" } }
 
-fn refused(exit_code: u8, lines: [Str]) -> CommandResult {
+pub fn refused(exit_code: u8, lines: [Str]) -> CommandResult {
   CommandResult { exit_code, stderr: lines.join("\n") + "\n" }
+}
+
+// Every command has to stop at the slip, and so never reach the stray `abandon` below it.
+pub fn expect_slip(notes: Str, line_number: Int, message: Str) {
+  with_tool(() => {
+    expect run_command("{each("check", "grid", "recap")} -", input: "{notes}abandon\n")
+      == refused(1, ["standard input:{line_number}: {message}"])
+  })
 }
 
 test "check sums up sound notes, finished or not" with scenarios {
@@ -569,14 +549,6 @@ test "every command refuses a range across a closed guess" with scenarios {
     expect run_command("{each("check", "grid", "recap")} -", input: "{input}\n") == refused(1, [
       "standard input:7: can't cite `a to b`: it includes guess g, which closed on line 5",
     ])
-  })
-}
-
-// Every command has to stop at the slip, and so never reach the stray `abandon` below it.
-fn expect_slip(notes: Str, line_number: Int, message: Str) {
-  with_tool(() => {
-    expect run_command("{each("check", "grid", "recap")} -", input: "{notes}abandon\n")
-      == refused(1, ["standard input:{line_number}: {message}"])
   })
 }
 

@@ -1,15 +1,5 @@
+import ./helpers { meaning_of, mistakes, mistakes_in }
 import ./host as model { Move, host_after, host_at_finish, host_outside_guesses, label_of }
-
-fn mistakes_in(text: Str) -> List<Text> {
-  _ = Notebook.read(text) catch e {
-    return e.mistakes.map(mistake => "{mistake.line_number}: {mistake.message}")
-  }
-
-  []
-}
-
-// The steps begin on line 3, below a grid of one row.
-fn mistakes(steps: [Str]) -> List<Text> { mistakes_in("grid\n  . . 3\n" + steps.join("\n")) }
 
 test "a guess can cite what's around it, and its refutation can be cited afterward" {
   expect mistakes([
@@ -293,12 +283,6 @@ fn list_spaces() -> List<Char> {
 }
 
 const every_space = list_spaces()
-
-// Returns what the notes say, apart from their quoted words, or none if they're refused.
-fn meaning_of(notes: Str) -> (Grid, List<Statement>)? {
-  notebook = Notebook.read(notes) catch _ { return none }
-  (notebook.givens, notebook.entries.map(entry => Statement { ..entry.statement, words: none }))
-}
 
 test "no kind of space makes the notes mean something else" (moves: List<Move>, position: u16) {
   notes = host_after(moves).notes()

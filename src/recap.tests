@@ -1,6 +1,7 @@
 // Compares the checker, the grid and the recap with the model in host.tests, on generated notes.
 import ./drawing { draw }
 import ./grid { Certainty }
+import ./helpers { is_accepted }
 import ./host as model {
   Host, Move, Pencil, Picks, Sheet, at_least_one, host_after, host_at_finish, host_outside_guesses,
   label_of, line_number_of,
@@ -23,11 +24,6 @@ fn marks_on(grid: Grid) -> Set<Text> {
 
 fn doubt(certainty: Certainty) -> Str {
   if certainty == :tentative { "?" } else { "" }
-}
-
-fn is_accepted(notes: Str) -> Bool {
-  _ = Notebook.read(notes) catch _ { return false }
-  true
 }
 
 test "a step can cite just the facts on the top sheet" (moves: List<Move>, picks: Picks) {
