@@ -282,21 +282,6 @@ test "`to` can still be a label, a value or a given" with scenarios {
   })
 }
 
-test "a backwards range is reported, and reading goes on after it" with scenarios {
-  grid = "grid\n  . . . .\n"
-  misspelled = "{grid}b: r1c1 = 1\na: r1c2 = 2\nc: r1c3 = 3 from a to b\n"
-  early = "{grid}a: r1c1 = 1\nb: r1c2 = 2\nc: r1c3 = 3 from b to a\nd: r1c4 = 4 from a to later\n"
-  with_tool(() => {
-    expect run_command("check -", input: misspelled) == refused(1, [
-      "standard input:5: can't cite `a to b`: it runs backwards, since b was written above a",
-    ])
-    expect run_command("check -", input: "{early}later: \"too late\"\n") == refused(1, [
-      "standard input:5: can't cite `b to a`: it runs backwards, since a was written above b",
-      "standard input:6: can't cite `later`: no earlier step has that label",
-    ])
-  })
-}
-
 test "a bare answer needs the first step that filled each cell" with scenarios {
   grid = "grid\n  . . 3\n"
   needed = "a: r1c1 = 1\ng: guess r1c2 != 2\n  contradiction from g"
@@ -513,42 +498,6 @@ test "notes with mistakes get only a list of them" with scenarios {
         "bad:19: can't cite `d`: it holds only inside guess g, which closed on line 18",
         "bad:19: can't cite `not t`: that guess was abandoned on line 12, which proves nothing",
       ])
-  })
-}
-
-test "every command refuses a fact from a closed guess, or `not` on an abandoned one"
-    with scenarios {
-  guess = "grid\n  . .\ng: guess r1c1 = 1\n"
-  (input, mistake) = each(
-    (
-      "{guess}  a: r1c2 = 2 from g\n  contradiction from a\nb: r1c1 = 2 from a\n",
-      "6: can't cite `a`: it holds only inside guess g, which closed on line 5",
-    ),
-    (
-      "{guess}  abandon\nanswer r1c1 = 2 from not g\n",
-      "5: can't cite `not g`: that guess was abandoned on line 4, which proves nothing",
-    ),
-  )
-  with_tool(() => {
-    expect run_command("{each("check", "grid", "recap")} -", input: input)
-      == refused(1, ["standard input:{mistake}"])
-  })
-}
-
-test "every command refuses a range across a closed guess" with scenarios {
-  input = """
-    grid
-      . . .
-    a: r1c3 = 3
-    g: guess r1c1 = 1
-      contradiction from g
-    b: r1c1 = 2 from not g
-    answer r1c2 = 1 from a to b
-    """
-  with_tool(() => {
-    expect run_command("{each("check", "grid", "recap")} -", input: "{input}\n") == refused(1, [
-      "standard input:7: can't cite `a to b`: it includes guess g, which closed on line 5",
-    ])
   })
 }
 

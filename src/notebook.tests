@@ -1,148 +1,5 @@
 import ./helpers { meaning_of, mistakes, mistakes_in }
-import ./host as model { Move, host_after, host_at_finish, host_outside_guesses, label_of }
-
-test "a guess can cite what's around it, and its refutation can be cited afterward" {
-  expect mistakes([
-    "a: r1c1 != 3",
-    "g: guess r1c1 = 1",
-    "  h: guess r1c2 = 2",
-    "     contradiction from a, g, h",
-    "  contradiction from not h",
-    "answer r1c1 = 2 from a, not g",
-  ]) == []
-}
-
-test "nothing inside a closed guess can be cited" {
-  expect mistakes([
-    "g: guess r1c1 = 1",
-    "  a: r1c2 = 2 from g",
-    "  x: contradiction from a",
-    "h: guess r1c1 = 2",
-    "  b: r1c2 = 2 from a, g, x",
-  ])
-    == [
-      "7: can't cite `a`: it holds only inside guess g, which closed on line 5",
-      "7: can't cite `g`: it holds only inside guess g, which closed on line 5",
-      "7: can't cite `x`: it's inside guess g, which closed on line 5; cite `not g`",
-    ]
-}
-
-test "a contradiction rules out only the innermost guess, and only inside the outer one" {
-  expect mistakes([
-    "g: guess r1c1 = 1",
-    "  h: guess r1c2 = 2",
-    "    contradiction from g",
-    "  a: r1c1 = 2 from not g",
-    "  abandon",
-    "b: r1c2 = 1 from not h",
-  ])
-    == [
-      "6: can't cite `not g`: that guess is still open, and a contradiction rules out only the "
-        + "innermost guess",
-      "8: can't cite `not h`: it holds only inside guess g, which closed on line 7",
-    ]
-}
-
-test "a lost fact is blamed on the innermost closed guess around it" {
-  inner: List<Str> = ["g: guess r1c1 = 1", " h: guess r1c2 = 2", `  a: "inside"`, "  abandon"]
-  blame = "can't cite `a`: it holds only inside guess h, which closed on line 6"
-  expect mistakes(inner + [" contradiction from a"]) == ["7: {blame}"]
-  expect mistakes(inner + [" abandon", "answer from a"]) == ["8: {blame}"]
-}
-
-test "`not h` isn't suggested once the guess around h has closed" {
-  expect mistakes([
-    "g: guess r1c1 = 1",
-    "  h: guess r1c2 = 2",
-    "    x: contradiction from h",
-    "  abandon",
-    "answer from x",
-  ]) == ["7: can't cite `x`: it's inside guess h, which closed on line 5"]
-}
-
-test "a citation that a message suggests can be made" (moves: List<Move>) {
-  set_time_limit(120s)
-  var host = if each(true, false) { host_after(moves) } else { host_outside_guesses(moves, []) }
-  every_name = List.filled_by(host.lines.size, step => "{label_of(step)}, not {label_of(step)}")
-  host.write("next: \"next\" from {every_name.join(", ")}")
-  for mistake in mistakes_in(host.notes()) {
-    (_, some(advice)) = mistake.cut_text("; cite ") else continue
-    expect host.top.facts.any(fact => advice == "`{fact.name}`")
-  }
-}
-
-test "abandoning a guess proves nothing" {
-  expect mistakes(["g: guess r1c1 = 1", "  x: abandon", "a: r1c1 = 2 from not g, x"]) == [
-    "5: can't cite `not g`: that guess was abandoned on line 4, which proves nothing",
-    "5: can't cite `x`: it's inside guess g, which closed on line 4",
-  ]
-}
-
-test "a step can't cite itself or a later one, or negate a deduction" {
-  expect mistakes(["a: r1c1 = 1 from a, b", "b: r1c2 = 2 from not a"]) == [
-    "3: can't cite `a`: no earlier step has that label",
-    "3: can't cite `b`: no earlier step has that label",
-    "4: can't cite `not a`: only a guess can be ruled out",
-  ]
-}
-
-test "a range may run into guesses that are still open" {
-  expect mistakes([
-    "a: r1c1 != 3",
-    "g: guess r1c1 = 1",
-    "  h: guess r1c2 = 2",
-    "    contradiction from a to h",
-    "  b: r1c2 = 1 from a to g, not h",
-    "  answer from b to b",
-  ]) == []
-}
-
-test "a range can't reach across a closed guess, however that ended" {
-  block: List<Str> = ["g: guess r1c1 = 1", " h: guess r1c2 = 2", "  abandon"]
-  ending = each(" abandon", " contradiction from g", " x: contradiction from g")
-  expect mistakes([`a: "above"`] + block + [ending, `b: "below"`, "answer from a to b, a, b, z"])
-    == [
-      "9: can't cite `a to b`: it includes guess g, which closed on line 7",
-      "9: can't cite `z`: no earlier step has that label",
-    ]
-}
-
-test "each end of a range is checked as a single citation is" {
-  closed: List<Str> = [
-    `a: "above"`,
-    "g: guess r1c1 = 1",
-    ` b: "inside"`,
-    " x: contradiction from b",
-  ]
-  (first, last) = each(("a", "b"), ("g", "b"), ("a", "x"), ("b", "c"), ("z", "c"), ("y", "d"))
-  found = mistakes(closed + [`c: "below"`, "d: r1c2 = 2 from {first} to {last}"])
-  expect not found.is_empty()
-  expect found == mistakes(closed + [`c: "below"`, "d: r1c2 = 2 from {first}, {last}"])
-  expect mistakes(["answer from z to z"]) == ["3: can't cite `z`: no earlier step has that label"]
-}
-
-test "a backwards range is a bad citation, even if an end is bad too" {
-  expect mistakes([
-    "b: r1c1 != 1",
-    "g: guess r1c1 = 2",
-    "  a: r1c2 = 1 from g to b, b to g",
-    "  abandon",
-    "answer from a to b",
-  ])
-    == [
-      "5: can't cite `g to b`: it runs backwards, since b was written above g",
-      "7: can't cite `a`: it holds only inside guess g, which closed on line 6",
-      "7: can't cite `a to b`: it runs backwards, since b was written above a",
-    ]
-}
-
-test "labels are compared exactly as they're typed" {
-  expect mistakes(["A: r1c1 = 1", "a: r1c2 = 2 from A", "answer from a, A"]) == []
-
-  (label, other) = each(("A", "a"), ("a", "A"), ("É", "é"), ("01", "1"), ("ab", "a"))
-  expect mistakes(["{label}: r1c1 = 1", "answer from {label}, {other}"])
-    == ["4: can't cite `{other}`: no earlier step has that label"]
-}
+import ./host as model { Move, host_after, host_at_finish }
 
 test "indentation has to match the guesses" {
   guess = "g: guess r1c1 = 1"

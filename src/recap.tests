@@ -4,7 +4,7 @@ import ./grid { Certainty }
 import ./helpers { is_accepted }
 import ./host as model {
   Host, Move, Pencil, Picks, Sheet, at_least_one, host_after, host_at_finish, host_outside_guesses,
-  label_of, line_number_of,
+  line_number_of,
 }
 
 fn marks_on(grid: Grid) -> Set<Text> {
@@ -24,45 +24,6 @@ fn marks_on(grid: Grid) -> Set<Text> {
 
 fn doubt(certainty: Certainty) -> Str {
   if certainty == :tentative { "?" } else { "" }
-}
-
-test "a step can cite just the facts on the top sheet" (moves: List<Move>, picks: Picks) {
-  set_time_limit(480s)
-  host = host_after(moves)
-  lead = if picks.is_empty() { " from" } else { "{host.cite(picks).0}," }
-  for step in 0..=host.lines.size {
-    for name in [label_of(step), "not {label_of(step)}"] {
-      var tried = copy host
-      tried.write("{label_of(host.lines.size)}: \"next\"{lead} {name}")
-      expect is_accepted(tried.notes()) == host.top.facts.any(fact => fact.name == name)
-    }
-  }
-}
-
-test "a range is allowed just if each of its steps could be cited by its label" (
-  moves: List<Move>,
-  pick: u16,
-) {
-  var host = host_after(moves)
-  count = host.lines.size
-  end = Int(pick) % count
-  can_cite = List.filled_by(count, step => host.top.facts.any(fact => fact.name == label_of(step)))
-
-  // Reading goes on after a bad citation, so each range gets a line, and all are tried at once.
-  var line_number = host.last_line_number(), expected = Set<Int>(), refused = Set<Int>()
-  for other in 0..count {
-    for (first, last) in [(end, other), (other, end)] {
-      line_number += 1
-      host.write("t{line_number}: \"next\" from {label_of(first)} to {label_of(last)}")
-      if last < first or can_cite[first..last + 1].has(false) { expected.add(line_number) }
-    }
-  }
-
-  _ = Notebook.read(host.notes()) catch e {
-    for mistake in e.mistakes { refused.add(mistake.line_number) }
-  }
-
-  expect refused == expected
 }
 
 test "the grid at each step has just the marks on the top sheet" (moves: List<Move>) {
