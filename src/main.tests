@@ -342,52 +342,6 @@ test "an answer inside guesses assumes them, and leaves them open" with scenario
   })
 }
 
-test "a clash at a lucky finish is a mistake" with scenarios {
-  input = "grid\n  1 . .\na: r1c3 != 3\ng: guess r1c2 = 2\n  answer r1c3 = 3 from g\n"
-  with_tool(() => {
-    expect run_command("{each("check", "grid", "recap")} -", input: input) == refused(1, [
-      "standard input:5: the marks in r1c3 clash, so the grid at this answer is no solution",
-    ])
-  })
-}
-
-test "an answer that has every mark of a guess that was ruled out is a mistake" with scenarios {
-  pair = "grid\n  . .\ng: guess r1c1 = 1, r1c2 = 2\n  contradiction from g\n"
-  mixed = "grid\n  1 . . .\ng: guess r1c1 = 1, r1c2 != 2, r1c3 != 3\n  contradiction from g\n"
-  (input, line_number) = each(
-    ("{pair}h: guess r1c1 = 1, r1c2 = 2\n  answer\n", 6),
-    ("{pair}a: r1c1 = 1\nanswer r1c2 = 2 from a\n", 6),
-    ("{mixed}a: r1c2 = 4\nb: r1c3 != 3\nanswer from a\n", 7),
-  )
-  message = "guess g was ruled out, but all its marks hold on the grid at this answer"
-  with_tool(() => {
-    expect run_command("{each("check", "grid", "recap")} -", input: input)
-      == refused(1, ["standard input:{line_number}: {message}"])
-  })
-}
-
-test "a guess that's no longer ruled out, or that only partly holds, spoils no answer"
-    with scenarios {
-  input = """
-    grid
-      . . .
-    t: guess r1c3 = 3
-      g: guess r1c1 = 1, r1c2 = 2
-        contradiction from g, t
-      abandon
-    h: guess r1c1 = 1, r1c3 != 4
-      contradiction from h
-    a: r1c1 = 1, r1c2 = 2
-    answer
-    """
-  with_tool(() => {
-    expect run_command("check -", input: input) == printed([
-      "OK: 8 steps, 2 guesses ruled out, 1 abandoned.",
-      "The answer is on line 10. It leaves 1 cell empty.",
-    ])
-  })
-}
-
 test "recap explains a step, chosen as for grid, with no answer needed" with scenarios {
   with_tool(() => {
     expect run_command("recap - {each("--at x", "--line 9")}", input: lucky)

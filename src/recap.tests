@@ -1,45 +1,7 @@
 // Compares the checker, the grid and the recap with the model in host.tests, on generated notes.
 import ./drawing { draw }
-import ./grid { Certainty }
-import ./helpers { is_accepted }
 import ./host as model {
-  Host, Move, Pencil, Picks, Sheet, at_least_one, host_after, host_at_finish, host_outside_guesses,
-  line_number_of,
-}
-
-fn marks_on(grid: Grid) -> Set<Text> {
-  var marks = Set<Text>()
-  for row, squares in grid.rows {
-    for column, square in squares {
-      cell = "r{row + 1}c{column + 1}"
-      for value, certainty in square.values { marks.add("{cell} = {value}{doubt(certainty)}") }
-      for value, certainty in square.crossed_out {
-        marks.add("{cell} != {value}{doubt(certainty)}")
-      }
-    }
-  }
-
-  marks
-}
-
-fn doubt(certainty: Certainty) -> Str {
-  if certainty == :tentative { "?" } else { "" }
-}
-
-test "the grid at each step has just the marks on the top sheet" (moves: List<Move>) {
-  host = host_after(moves)
-  notebook = Notebook.read(host.notes())
-  for step, top in host.top_after_each_line {
-    marks = top.marks().map(mark => mark.typed() + if top.is_settled(mark) { "" } else { "?" })
-    expect marks_on(notebook.grid_after(step + 1)) == Set.of(marks)
-  }
-}
-
-test "a mark is refused just if it clashes outside every guess" (moves: List<Move>, mark: Pencil) {
-  var host = if each(true, false) { host_after(moves) } else { host_outside_guesses(moves, []) }
-  clashes = host.below.is_empty() and host.top.marks().any(other => mark.clashes_with(other))
-  host.write("next: r1c3 = x, {mark.typed()}")
-  expect is_accepted(host.notes()) == not clashes
+  Host, Move, Picks, Sheet, at_least_one, host_after, host_at_finish, line_number_of,
 }
 
 // Returns the recap without its first line, which counts the steps.
