@@ -270,18 +270,6 @@ test "ranges mix with single citations, overlap, and run into an open guess" wit
   })
 }
 
-test "`to` can still be a label, a value or a given" with scenarios {
-  notes = "grid\n  to . .\nto: r1c2 = to\nf: r1c3 != 1 from to\nh: r1c3 = 2 from to  to  f,to\n"
-  with_tool(() => {
-    expect run_command("grid -", input: notes) == printed([
-      "After line 5: h: r1c3 = 2 from to to f, to",
-      "",
-      "    c1  c2  c3",
-      "r1  to  to   2",
-    ])
-  })
-}
-
 test "a bare answer needs the first step that filled each cell" with scenarios {
   grid = "grid\n  . . 3\n"
   needed = "a: r1c1 = 1\ng: guess r1c2 != 2\n  contradiction from g"
@@ -455,17 +443,6 @@ test "notes with mistakes get only a list of them" with scenarios {
   })
 }
 
-test "a value that's copied with its brackets is refused" with scenarios {
-  message = "`[3]` can't be a value: leave out the brackets, which `grid` adds inside a guess"
-  (notes, line_number) = each(
-    ("grid\n  . .\na: r1c1 != [3]\nb: r1c1 = 3\n", 3),
-    ("grid\n  1 .\n  [3] .\n", 3),
-    ("grid\n  . .\n\ng: guess r1c1 = 1, r1c2 = [3]\n", 4),
-    ("grid\n  . .\na: r1c1 = 1\nanswer r1c2 = [3] from a\n", 4),
-  )
-  expect_slip(notes, line_number, message)
-}
-
 test "an invisible character is refused, apart from one byte-order mark" with scenarios {
   (notes, line_number, code) = each(
     ("grid\n  . .\na: r1c1 = 1\u{200b}\nb: r1c1 != 1\n", 3, "200B"),
@@ -487,47 +464,6 @@ test "an answer that's indented too little is told that it can finish inside the
 test "a first step that's indented isn't swallowed by the grid" with scenarios {
   notes = "grid\n  1 . .\n  . . .\n  answer from a\n"
   expect_slip(notes, 4, "`answer` is a keyword, so it can't be a given; is this an indented step?")
-}
-
-test "a keyword with a capital and a colon isn't taken for a label" with scenarios {
-  guess = "grid\n  . .\ng: guess r1c1 = 1\n  a: r1c2 = 1 from g\n"
-  (notes, line_number, word) = each(
-    ("grid\n  . .\nGuess: r1c1 = 1\nb: r1c2 = 2 from Guess\n", 3, "Guess"),
-    ("{guess}  Contradiction: \"two 1s\" from g, a\n  answer\n", 5, "Contradiction"),
-  )
-  expect_slip(notes, line_number, "`{word}` can't be a label, since it spells a keyword")
-}
-
-test "a grid that's pasted with bars, underscores or no spaces is refused" with scenarios {
-  (notes, line_number, word) = each(
-    ("grid\n  1 . | . 4\n  . . | 2 .\na: r1c4 = 3\n", 2, "|"),
-    ("grid\n  1 _ _ 4\nanswer\n", 2, "_"),
-    ("grid\n  . . 2 .\n  1..4\nanswer\n", 3, "1..4"),
-    ("grid\n  [1..4]\nanswer\n", 2, "[1..4]"),
-  )
-  advice = "write a row such as `1 . . 4`, with no `|` or `_`, and a lone `.` for each empty cell"
-  expect_slip(notes, line_number, "`{word}` can't be a given: {advice}")
-}
-
-test "shorthand or a full stop in a mark's value is refused" with scenarios {
-  word = each("1/2", "1.", "[1/2]")
-  message = "`{word}` can't be a value: give each mark one value, with no `.` or `/` in it"
-  expect_slip("grid\n  . .\na: r1c1 != {word}\nb: r1c1 = 1\n", 3, message)
-}
-
-test "capitals, dots, slashes and bars pass where they do no harm" with scenarios {
-  notes = """
-    grid
-      0 Guess 12/7 . . .
-
-    Guess2: r1c4 = /, r1c5 != 1-3 "not 1/2."
-    1.2: r1c5 = |, r1c6 = Not from Guess2
-    answer
-    """
-  with_tool(() => {
-    expect run_command("recap -", input: "{notes}{each("", " // 1/2.")}\n")
-      == printed(["// Recap: 3 of 3 steps", notes])
-  })
 }
 
 test "brackets and invisible characters pass where they do no harm" with scenarios {

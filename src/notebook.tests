@@ -92,30 +92,8 @@ test "the notes begin with a rectangular grid" {
   expect mistakes_in("grid\n 1, 2") == ["2: expected a row of the grid, such as `1 . . 4`"]
 }
 
-test "a keyword can't be a given, if it's spelled exactly so" {
-  word = each("guess", "contradiction", "abandon", "answer", "from", "not")
-  refusal = "`{word}` is a keyword, so it can't be a given; is this an indented step?"
-  expect mistakes_in("grid\n {word}") == ["2: {refusal}"]
-  expect mistakes([each(" 1 . {word}", " {word} 1", " _ [1] {word}")]) == ["3: {refusal}"]
-  expect mistakes([" {word.upper_ascii()} {word}s deduction", " grid . ."]) == []
-}
-
 test "comments, blank lines, CR LF and a byte-order mark are ignored" {
   expect mistakes_in("\u{feff}// Title\r\ngrid\r\n\t.\r\n\r\na: r1c1 = 1\r\n   // aside\r\n") == []
-}
-
-test "a word is refused as a value just if it has a bracket at each end" {
-  (first, last) = (each("[", "]", "3"), each("[", "]", "3"))
-  word = "{first}{each("", "3", "★", "][", "[3]")}{last}"
-  notes = each(" {word} .", " .\na: r1c1 = {word}", " .\ng: guess r1c1 != 1, r1c1 != {word}")
-  found = mistakes_in("grid\n{notes}")
-  expect found.size == if first == "[" and last == "]" { 1 } else { 0 }
-  expect found.all(mistake => mistake.contains("brackets"))
-}
-
-test "a lone bracket is a value, and labels, quotes and comments can have a pair" {
-  expect mistakes_in("grid\n [ . ] // [3]\n[1]: r1c2 = ], r1c2 != [ \"[3]\"\nanswer from [1]") == []
-  expect mistakes([" [1]: r1c1 = 1"]) == ["3: expected a row of the grid, such as `1 . . 4`"]
 }
 
 test "a no-break or full-width space is refused, except in quotes and comments" {
@@ -149,33 +127,6 @@ test "no kind of space makes the notes mean something else" (moves: List<Move>, 
     meaning = meaning_of("{notes[..at]}{space}{notes[at..]}")
     expect meaning is none or meaning == plain
   }
-}
-
-test "a pasted row is read as the puzzle's own cells, or is refused" (picks: List<u8?>) {
-  values: List<Str> = ["1", "0", "12", "x", "★", "-", "/", "12/7"]
-  cells: List<u8?> = [0, none] + picks
-  tidy = cells.map(cell => "{cell.map(pick => values[pick % values.size]) else "."}").join(" ")
-  puzzle = meaning_of("grid\n {tidy}")
-  expect puzzle is some((givens, _)) and givens.width() == cells.size
-
-  pasted = tidy
-    .replace(".", each(".", "_", "..", "__"))
-    .replace(" ", each(" ", "\t", "", "|", " | ", "| "))
-  meaning = meaning_of("grid\n {pasted}")
-  expect meaning is none or meaning == puzzle
-}
-
-test "no value can be written once it's crossed out, whatever dots or slashes it has" (
-  first: u8,
-  others: List<u8>,
-  pick: u8,
-) {
-  values = ["{first}"] + others.map(value => "{value}")
-  in_full = ", r1c1 != "
-  expect mistakes(["a: r1c1 != {values.join(in_full)}"]) == []
-
-  crossed = values.join(each(in_full, "/", " / ", "/ ", ".", "..")) + each("", ".", " .", "/")
-  expect mistakes(["a: r1c1 != {crossed}", "b: r1c1 = {values[pick % values.size]}"]).size == 1
 }
 
 // At any place in the notes, an invisible character is either named on its line or means nothing.

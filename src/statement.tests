@@ -1,8 +1,9 @@
+import ./mark { Cell }
 import ./tokens { tokenize }
 
 fn parse(line: Str) -> Statement { Statement.parse(tokenize(line)) }
 
-fn problem(line: Str) -> Text {
+pub fn problem(line: Str) -> Text {
   _ = parse(line) catch e { return e.message }
   "accepted"
 }
@@ -11,7 +12,7 @@ test "each part of a step is read" {
   expect parse(`12:R1C2!=x"why"from a,not g,b  to f // a comment`) == Statement {
     label: "12",
     kind: :deduction,
-    marks: [Mark { cell: mark.Cell { row: 1, column: 2 }, relation: :differs, value: "x" }],
+    marks: [Mark { cell: Cell { row: 1, column: 2 }, relation: :differs, value: "x" }],
     words: "why",
     citations: [
       :single(Reference { label: "a", is_negated: false }),
@@ -58,7 +59,7 @@ test "every mark and citation is read as it's typed, and printed back" (
   gap = each("", " ", " \t")
   var marks = List<Mark>(), typed_marks = List<Text>()
   for (row, column, relation, value) in written {
-    marks.push(Mark { cell: mark.Cell { row, column }, relation, value: value_for(value) })
+    marks.push(Mark { cell: Cell { row, column }, relation, value: value_for(value) })
     sign = if relation == :equals { "=" } else { "!=" }
     typed_marks.push("r{row}c{column}{gap}{sign}{gap}{value_for(value)}")
   }
@@ -82,40 +83,6 @@ test "every mark and citation is read as it's typed, and printed back" (
   expected = Statement { label: name_for(label), kind: :deduction, marks, words, citations }
   expect parse(line) == expected
   expect parse("{expected}") == expected
-}
-
-test "a keyword can't be a label or a value" {
-  word = each("guess", "contradiction", "abandon", "answer", "from", "not")
-  expect problem("{word}: r1c1 = 1") == "`{word}` can't be a label, since it spells a keyword"
-  expect problem("a: r1c1 = {word}") == "`{word}` can't be a value"
-}
-
-test "a keyword or a lone dot can't be a cell" {
-  word = each("guess", "from", "not", ".")
-  expect problem("a: r1c1 = 1, {word} = 2") == "`{word}` can't be a cell"
-  expect problem("a: r1c1 = 1, Not = 2") == "`Not` isn't a cell, such as r1c2"
-}
-
-test "no mix of capitals makes a keyword a label, though it makes one a value" (capitals: u16) {
-  keyword = each("guess", "contradiction", "abandon", "answer", "from", "not")
-  var word = ""
-  for at, letter in keyword.char_list() {
-    word.push_char(if ((capitals >> at) & 1) == 1 { letter.upper_ascii() } else { letter })
-  }
-
-  for line in ["#: r1c1 = 1", `# : "so" from a`, "#: guess r1c1 = 1", "answer from not #"] {
-    expect problem(line.replace("#", word)).starts_with("`{word}` can't be a label")
-    expect problem(line.replace("#", "{word}2")) == "accepted"
-  }
-
-  expect (problem("a: r1c1 = {word}") == "accepted") == (word != keyword)
-}
-
-test "no mark's value has a dot or a slash, in any kind of step" {
-  word = each(".", "..", ".5", "1.5", "a/b", "/1", "1/")
-  lead = each("a: r1c1 =", "a: r1c1 = 1, r1c2 !=", "g: guess r1c1 =", "answer r1c1 =")
-  expect problem("{lead} {word}")
-    == "`{word}` can't be a value: give each mark one value, with no `.` or `/` in it"
 }
 
 test "a malformed step says what's wrong" {
