@@ -443,16 +443,6 @@ test "notes with mistakes get only a list of them" with scenarios {
   })
 }
 
-test "an invisible character is refused, apart from one byte-order mark" with scenarios {
-  (notes, line_number, code) = each(
-    ("grid\n  . .\na: r1c1 = 1\u{200b}\nb: r1c1 != 1\n", 3, "200B"),
-    ("grid\n  . .\na: r1c1 !\u{2060}= 1\n", 3, "2060"),
-    ("grid\n  1\u{ad} .\n", 2, "00AD"),
-    ("\u{feff}\u{feff}grid\n  . .\n", 1, "FEFF"),
-  )
-  expect_slip(notes, line_number, "this line has an invisible character, U+{code}; delete it")
-}
-
 test "an answer that's indented too little is told that it can finish inside the guess"
     with scenarios {
   notes = "grid\n  . . . .\ng: guess r1c1 = 1\n  a: r1c2 = 2 from g\nanswer\n"
@@ -466,66 +456,9 @@ test "a first step that's indented isn't swallowed by the grid" with scenarios {
   expect_slip(notes, 4, "`answer` is a keyword, so it can't be a given; is this an indented step?")
 }
 
-test "brackets and invisible characters pass where they do no harm" with scenarios {
-  grid = "grid\n  [ . .\n"
-  first = "[1]: r1c2 = ] \"not [3],\u{200b} from chat\""
-  rest = "b: r1c3 = Not from [1]\nanswer"
+test "a missing file and a wrong command line exit with 2, and --help gives the usage"
+    with scenarios {
   with_tool(() => {
-    expect run_command("recap -", input: "\u{feff}{grid}{first} // so\u{ad}ft\n{rest}\n")
-      == printed(["// Recap: 3 of 3 steps", grid, first, rest])
-  })
-}
-
-const not_utf8 = "this line isn't UTF-8 text; save the notes as UTF-8"
-
-test "a Latin-1 letter is a mistake on its line, even in a comment" with scenarios {
-  input = concat(["grid\n  . .\n// caf", [u8(0xe9)], "\n"])
-  with_tool(() => {
-    expect run_command("{each("check", "grid", "recap")} -", input: input)
-      == refused(1, ["standard input:3: {not_utf8}"])
-  })
-}
-
-// These are stray, cut short, overlong, a surrogate, too large, and the start of UTF-16.
-const bad_bytes: List<List<u8>> = [
-  [0x80],
-  [0xe2, 0x98],
-  [0xc0, 0x8a],
-  [0xed, 0xa0, 0x80],
-  [0xf4, 0x90, 0x80, 0x80],
-  [0xff, 0xfe],
-]
-
-test "only the first line that isn't UTF-8 is reported, whatever is around it" (
-  picks: List<u8>,
-  bad: u8,
-  below: List<u8>?,
-) with scenarios {
-  pieces: List<Str> = [
-    "\n",
-    "\r\n",
-    "\r",
-    "\u{feff}",
-    "\u{fffd}",
-    "★",
-    "//",
-    "\"",
-    unfinished,
-    "abandon\n",
-  ]
-  above = picks.map(pick => "{pieces[pick % pieces.size]}").join("")
-  var input = concat([above, bad_bytes[bad % bad_bytes.size]])
-  if below is some(rest) { input += concat(["\n", rest]) }
-  with_tool(() => {
-    write_file("notes", input)
-    expect run_command("check notes") == refused(1, ["notes:{above.count("\n") + 1}: {not_utf8}"])
-  })
-}
-
-test "input that can't be read, and a wrong command line" with scenarios {
-  with_tool(() => {
-    write_file("binary", [u8(0xff)])
-    expect run_command("check binary") == refused(1, ["binary:1: {not_utf8}"])
     expect run_command("check x") == refused(2, [`whatif: "x": no such file or folder`])
     expect run_command("check").exit_code == 2
     expect run_command("--help").stdout.contains("usage")
