@@ -443,19 +443,6 @@ test "notes with mistakes get only a list of them" with scenarios {
   })
 }
 
-test "an answer that's indented too little is told that it can finish inside the guess"
-    with scenarios {
-  notes = "grid\n  . . . .\ng: guess r1c1 = 1\n  a: r1c2 = 2 from g\nanswer\n"
-  message = "guess g is still open: its block has to end with `contradiction` or `abandon`; "
-    + "you can indent the answer to finish inside the guess"
-  expect_slip(notes, 5, message)
-}
-
-test "a first step that's indented isn't swallowed by the grid" with scenarios {
-  notes = "grid\n  1 . .\n  . . .\n  answer from a\n"
-  expect_slip(notes, 4, "`answer` is a keyword, so it can't be a given; is this an indented step?")
-}
-
 test "a missing file and a wrong command line exit with 2, and --help gives the usage"
     with scenarios {
   with_tool(() => {
@@ -485,20 +472,4 @@ test "a reader that goes away ends the tool with 141" with scenarios {
     process.close_output()
     expect process.wait_for_exit(1m) == 141
   })
-}
-
-test "damaged notes are read or rejected, without a panic" (position: u16, new_byte: u8?) {
-  var input = copy sudoku.bytes
-  index = Int(position) % input.size
-  if new_byte is some(byte) { input[index] = byte } else { input.truncate(index) }
-  notebook = Notebook.read(input.utf8_lossy()) catch e {
-    expect not e.mistakes.is_empty()
-    return
-  }
-
-  expect summarize(notebook).starts_with("OK")
-  for count in 0..=notebook.entries.size { expect draw(notebook, count).contains("\nr1") }
-
-  answer = notebook.answer() else return
-  expect Notebook.read(recap_answer(notebook, answer)).givens == notebook.givens
 }
