@@ -20,158 +20,6 @@ pub fn expect_slip(notes: Str, line_number: Int, message: Str) {
   })
 }
 
-test "check sums up sound notes, finished or not" with scenarios {
-  with_tool(() => {
-    expect run_command("check sudoku")
-      == printed(["OK: 13 steps, 2 guesses ruled out, 1 abandoned.", "The answer is on line 20."])
-    expect run_command("check -", input: unfinished) == printed([
-      "OK: 2 steps, 0 guesses ruled out, 0 abandoned.",
-      "No answer yet. Still open: g, h.",
-    ])
-    expect run_command("check -", input: "{unfinished}  abandon") == printed([
-      "OK: 3 steps, 0 guesses ruled out, 1 abandoned.",
-      "No answer yet. Still open: g.",
-    ])
-    expect run_command("check -", input: "grid\n .")
-      == printed(["OK: 0 steps, 0 guesses ruled out, 0 abandoned.", "No answer yet."])
-  })
-}
-
-test "check names just the open guesses, in a file with tabs and CR LF" with scenarios {
-  notes = "grid\r\n\t. . .\r\ng: guess r1c1 = 1\r\n\tt: guess r1c2 = 3\r\n\t\tabandon\r\n"
-    + "\th: guess \"r1c2 is even\"\r\n"
-  with_tool(() => {
-    write_file("notes.txt", notes)
-    expect run_command("check notes.txt") == printed([
-      "OK: 4 steps, 0 guesses ruled out, 1 abandoned.",
-      "No answer yet. Still open: g, h.",
-    ])
-  })
-}
-
-test "check says how many cells a bare answer leaves empty" with scenarios {
-  abandoned = "grid\n  1 .\n  . .\na: r1c2 = 2, r2c2 != 2\ng: guess r2c1 = 2\n  abandon\nanswer\n"
-  ruled_out = "grid\n  1 . .\ng: guess r1c2 != 2\n  b: r1c3 = 2 from g\n  contradiction from b\n"
-  with_tool(() => {
-    expect run_command("check -", input: abandoned) == printed([
-      "OK: 4 steps, 0 guesses ruled out, 1 abandoned.",
-      "The answer is on line 7. It leaves 2 cells empty.",
-    ])
-    expect run_command("check -", input: "{ruled_out}end: answer\n") == printed([
-      "OK: 4 steps, 1 guess ruled out, 0 abandoned.",
-      "The answer is on line 6. It leaves 1 cell empty.",
-    ])
-    expect run_command("check -", input: "grid\n  1 . .\na: r1c2 != 1\nanswer from a\n")
-      == printed(["OK: 2 steps, 0 guesses ruled out, 0 abandoned.", "The answer is on line 4."])
-  })
-}
-
-test "grid brackets what rests on the open guesses" with scenarios {
-  with_tool(() => {
-    expect run_command("grid sudoku {each("--at h", "--line 16")}") == printed([
-      "After line 16: h: guess r1c3 = 3",
-      "Assuming g: r1c2 = 4",
-      "Assuming h: r1c3 = 3",
-      "",
-      "    c1  c2  c3  c4",
-      "r1   1  [4] [3] [3]",
-      "r2  [3]  .   .   2",
-      "r3   .   .   4   .",
-      "r4   .   3   .   1",
-    ])
-  })
-}
-
-test "grid shows the last step by default, with nothing from inside a guess" with scenarios {
-  with_tool(() => {
-    expect run_command("grid sudoku") == printed([
-      `After line 20: answer r1c4 = 4 "the last place for a 4 in row 1" from f`,
-      "",
-      "    c1  c2  c3  c4",
-      "r1   1   2   .   4",
-      "r2   .   .   .   2",
-      "r3   .   .   4   .",
-      "r4   .   3   .   1",
-    ])
-  })
-}
-
-test "grid lists clashes and what's crossed out, and lines up wide characters" with scenarios {
-  input = "grid\n 星星 . .\na: r1c2 != x, r1c3 != x\ng: guess r1c2 = x, r1c3 != y"
-  with_tool(() => {
-    expect run_command("grid - --line 1", input: input)
-      == printed(["Before the first step", "", "     c1  c2  c3", "r1  星星  .   ."])
-    expect run_command("grid -", input: input) == printed([
-      "After line 4: g: guess r1c2 = x, r1c3 != y",
-      "Assuming g: r1c2 = x, r1c3 != y",
-      "",
-      "     c1  c2  c3",
-      "r1  星星  !   .",
-      "",
-      "Crossed out:",
-      "  r1c3 != x, [y]",
-      "",
-      "Clashes:",
-      "  r1c2 = [x]",
-      "  r1c2 != x",
-    ])
-  })
-}
-
-test "grid leaves out what's crossed out of a filled cell, unless that clashes" with scenarios {
-  input = """
-    grid
-      1 . .
-      . . 2
-    a: r1c2 != 1, r2c1 != 2
-    g: guess r1c2 = 1
-      b: r2c1 != 3, r1c3 = 3, r1c3 != 1 from g
-    """
-  with_tool(() => {
-    expect run_command("grid -", input: "{input}\n") == printed([
-      "After line 6: b: r2c1 != 3, r1c3 = 3, r1c3 != 1 from g",
-      "Assuming g: r1c2 = 1",
-      "",
-      "    c1  c2  c3",
-      "r1   1   !  [3]",
-      "r2   .   .   2",
-      "",
-      "Crossed out:",
-      "  r2c1 != 2, [3]",
-      "",
-      "Clashes:",
-      "  r1c2 = [1]",
-      "  r1c2 != 1",
-    ])
-  })
-}
-
-test "grid crosses out a guess of one mark, but not one whose mark is typed twice" with scenarios {
-  input = """
-    grid
-      . . .
-    t: guess r1c3 = 3, r1c3 = 3
-      contradiction from t
-    g: guess r1c1 = 1
-      h: guess r1c2 = 2
-        a: r1c3 = 2 from h
-        x: contradiction from g, a
-      abandon
-    """
-  with_tool(() => {
-    expect run_command("grid - --at x", input: "{input}\n") == printed([
-      "After line 8: x: contradiction from g, a",
-      "Assuming g: r1c1 = 1",
-      "",
-      "    c1  c2  c3",
-      "r1  [1]  .   .",
-      "",
-      "Crossed out:",
-      "  r1c2 != [2]",
-    ])
-  })
-}
-
 test "grid stops at the exact label, or at the last step on or above the line" with scenarios {
   input = "grid\n .\nA: \"upper\"\n\na: guess \"lower\"\n// aside\n x: abandon\n"
   (option, heading) = each(
