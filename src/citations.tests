@@ -2,7 +2,7 @@
 import server/scenarios { run_command }
 import ./helpers { is_accepted, mistakes, mistakes_in }
 import ./host as model { Move, Picks, host_after, host_outside_guesses, label_of }
-import ./main { refused, with_tool }
+import ./main { printed, refused, with_tool }
 
 test "a guess can cite what's around it, and its refutation can be cited afterward" {
   expect mistakes([
@@ -138,6 +138,16 @@ test "a range may run into guesses that are still open" {
     "  b: r1c2 = 1 from a to g, not h",
     "  answer from b to b",
   ]) == []
+}
+
+test "a range goes by the order of the lines, whatever the labels spell" with scenarios {
+  grid = "grid\n  . . . .\n"
+  (run, last) = ("9: r1c1 = 1\n20: r1c2 = 2\n1: r1c3 = 3", "6: r1c4 = 4 from 9 to 1")
+  notes = "{grid}2: r1c1 != 4\n{run}\n5: r1c3 != 4\n{last}\n"
+  with_tool(() => {
+    expect run_command("recap - --cell r1c4", input: notes)
+      == printed(["// Recap of r1c4: 4 of 6 steps", grid, run, last])
+  })
 }
 
 test "a range can't reach across a closed guess, however that ended" {

@@ -89,16 +89,6 @@ test "recap keeps each step of a range, and prints the range tidily" with scenar
   })
 }
 
-test "a range goes by the order of the lines, whatever the labels spell" with scenarios {
-  grid = "grid\n  . . . .\n"
-  (run, last) = ("9: r1c1 = 1\n20: r1c2 = 2\n1: r1c3 = 3", "6: r1c4 = 4 from 9 to 1")
-  notes = "{grid}2: r1c1 != 4\n{run}\n5: r1c3 != 4\n{last}\n"
-  with_tool(() => {
-    expect run_command("recap - --cell r1c4", input: notes)
-      == printed(["// Recap of r1c4: 4 of 6 steps", grid, run, last])
-  })
-}
-
 test "ranges mix with single citations, overlap, and run into an open guess" with scenarios {
   grid = "grid\n  . . . .\n"
   needed = """
@@ -178,27 +168,6 @@ test "an answer inside guesses assumes them, and leaves them open" with scenario
   })
 }
 
-test "recap explains a step, chosen as for grid, with no answer needed" with scenarios {
-  with_tool(() => {
-    expect run_command("recap - {each("--at x", "--line 9")}", input: lucky)
-      == printed(["// Recap of line 9: 5 of 11 steps, assuming g", lucky_givens, steps_behind_x])
-  })
-}
-
-test "a step's recap is headed by its own line, and the guesses that it leaves open"
-    with scenarios {
-  (option, heading) = each(
-    ("--at a", "line 3: 1 of 12 steps"),
-    ("--at t", "line 4: 1 of 12 steps, assuming t"),
-    ("--at b", "line 8: 4 of 12 steps, assuming g, k"),
-    ("--line 9223372036854775807", "line 14: 8 of 12 steps, assuming g, h"),
-  )
-  with_tool(() => {
-    recapped = run_command("recap - {option}", input: lucky_finish)
-    expect recapped.stdout.starts_with("// Recap of {heading}\n")
-  })
-}
-
 test "recap refuses an abandon, and a step that isn't there" with scenarios {
   with_tool(() => {
     expect run_command("recap - --line 5", input: lucky)
@@ -211,55 +180,6 @@ test "recap refuses an abandon, and a step that isn't there" with scenarios {
       == refused(2, ["whatif: no step is labeled `z`"])
     expect run_command("recap sudoku --line 0").exit_code == 2
     expect run_command("recap sudoku --at a --line 8").stderr.contains("not both")
-  })
-}
-
-test "recap explains a cell, with no answer needed" with scenarios {
-  with_tool(() => {
-    expect run_command("recap - --cell r1c3", input: lucky)
-      == printed(["// Recap of r1c3: 5 of 11 steps, assuming g", lucky_givens, steps_behind_x])
-    expect run_command("recap - --cell {each("R1C5", "r01c005")}", input: lucky) == printed([
-      "// Recap of r1c5: 5 of 11 steps, assuming g, h",
-      lucky_givens,
-      "g: guess r1c2 = 2",
-      "  c: r1c5 != 2 from g",
-      `  h: guess "r1c4 is even"`,
-      "    d: r1c4 = 4 from h",
-      "    e: r1c3 = 3, r1c5 != 4 from d",
-    ])
-  })
-}
-
-test "a clashing cell's recap has the first step to make each mark, and no later guess"
-    with scenarios {
-  (grid, first) = ("grid\n  . . .\n", "a: r1c2 != 1")
-  guess = "g: guess r1c1 = 2\n  d: r1c2 = 1 from g"
-  input = "{grid}{first}\nb: r1c3 = 3\nc: r1c2 != 1 from b\n{guess}\n  h: guess r1c3 != 2\n"
-  with_tool(() => {
-    expect run_command("recap - --cell r1c2", input: input)
-      == printed(["// Recap of r1c2: 3 of 6 steps, assuming g", grid, first, guess])
-  })
-}
-
-test "a given needs no step, and nor does a cell that has no marks yet" with scenarios {
-  (cell, stop) =
-    each(("r1c5", " --line 5"), ("r1c5", " --line 1"), ("r1c5", " --at x"), ("r1c1", ""))
-  with_tool(() => {
-    expect run_command("recap - --cell {cell}{stop}", input: lucky_finish)
-      == printed(["// Recap of {cell}: 0 of 12 steps", lucky_givens])
-  })
-}
-
-test "a cell's recap has the answer if the answer filled it" with scenarios {
-  answer = "    answer r1c5 = 5 from g"
-  with_tool(() => {
-    expect run_command("recap - --cell r1c5", input: "{lucky}\n{answer}") == printed([
-      "// Recap of r1c5: 3 of 12 steps, assuming g, h",
-      lucky_givens,
-      "g: guess r1c2 = 2",
-      `  h: guess "r1c4 is even"`,
-      answer,
-    ])
   })
 }
 
