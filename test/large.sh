@@ -5,6 +5,33 @@ set -eu
 # Each run takes well under a second, unless its work grows faster than the notes.
 whatif() { timeout 20 "$PROGRAM" "$@"; }
 
+# The arguments are a file, how many steps its recap has, and the options that choose that recap.
+try_recap() {
+  file=$1
+  steps=$2
+  shift 2
+  whatif recap "$file" "$@" > recap
+  whatif check recap > out
+  grep -q "^OK: $steps steps" out
+}
+
+# The arguments are a file, how many steps it has, and how many of them its answer needs.
+try_commands() {
+  whatif check "$1" > out
+  grep -q "^OK: $2 steps" out
+  whatif grid "$1" > out
+  grep -q '^After line .*: answer' out
+  try_recap "$1" "$3"
+}
+
+# The arguments are a file, the line of its mistake, and how the message begins.
+try_refusal() {
+  code=0
+  whatif check "$1" 2> err || code=$?
+  [ "$code" = 1 ]
+  grep -q "^$1:$2: $3" err
+}
+
 # A chain of 100,000 deductions, with an abandoned guess after each.
 awk 'BEGIN {
   print "grid\n . .\ns0: r1c1 != 0"
@@ -31,17 +58,6 @@ awk 'BEGIN {
   print "answer"
 }' > wide
 
-# The arguments are a file, how many steps it has, and how many of them its answer needs.
-try_commands() {
-  whatif check "$1" > out
-  grep -q "^OK: $2 steps" out
-  whatif grid "$1" > out
-  grep -q '^After line .*: answer' out
-  whatif recap "$1" > recap
-  whatif check recap > out
-  grep -q "^OK: $3 steps" out
-}
-
 try_commands long 299,999 100,001
 try_commands deep 4,001 4,001
 try_commands wide 90,001 90,001
@@ -63,16 +79,6 @@ awk 'BEGIN {
 whatif grid open > out
 grep -q '^r1 *! *\[1\]$' out
 
-# The arguments are a file, how many steps its recap has, and the options that choose that recap.
-try_recap() {
-  file=$1
-  steps=$2
-  shift 2
-  whatif recap "$file" "$@" > recap
-  whatif check recap > out
-  grep -q "^OK: $steps steps" out
-}
-
 try_recap long 50,001 --at s50000
 try_recap long 100,000 --cell r1c1
 try_recap deep 2,001 --line 2003
@@ -84,10 +90,7 @@ try_commands lucky 90,002 90,002
 try_recap lucky 2 --cell r300c300
 
 sed 's/!= y/= y/' lucky > clashing
-code=0
-whatif check clashing 2> err || code=$?
-[ "$code" = 1 ]
-grep -q '^clashing:90303: the marks in r300c300 clash' err
+try_refusal clashing 90303 'the marks in r300c300 clash'
 
 # 300,000 deductions, each of which cites all those above it but the first.
 awk 'BEGIN {
@@ -110,7 +113,4 @@ awk 'BEGIN {
 try_commands pairs 300,001 3
 
 sed 's/= x/= 149999/' pairs > ruled_out
-code=0
-whatif check ruled_out 2> err || code=$?
-[ "$code" = 1 ]
-grep -q '^ruled_out:300003: guess g149999 was ruled out' err
+try_refusal ruled_out 300003 'guess g149999 was ruled out'
