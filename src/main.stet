@@ -17,8 +17,10 @@ const exit_output_lost: u8 = 3
 
 // Checks a puzzle solver's what-if notes. FILE may be - for standard input.
 type Command =
-  | check(file: cli.FileOrDash)              // check that no deduction escapes its guess
-  | grid(file: cli.FileOrDash, GridOptions)  // show the grid after a step, by default the last
+  // check that no deduction escapes its guess
+  | check(file: cli.FileOrDash)
+  // show the grid after a step, by default the last
+  | grid(file: cli.FileOrDash, GridOptions)
   // print only what the answer, a step or a cell needed
   | recap(file: cli.FileOrDash, RecapOptions)
 
