@@ -167,7 +167,7 @@ test "only the first ruled-out guess that holds is named, after any bad citation
   ]) == ["7: can't cite `z`: no earlier step has that label", "7: {ruled_out_guess("g")}"]
 }
 
-test "a ruled-out guess that holds gives way to any clash, and to a mistake that stops the reading" {
+test "a ruled-out guess gives way to any clash, and to a mistake that stops the reading" {
   again = "r1c1 = 1, r1c2 = 2"
   expect mistakes_after_pair(["h: guess {again}, r1c3 = 4", " answer"])
     == ["6: {lucky_clash("r1c3")}"]
